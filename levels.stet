@@ -1,0 +1,99 @@
+// Divides a store into levels by the sizes of its runs, and chooses which runs of a level to merge.
+import ./runs { Slot, Span, total_bytes }
+
+const largest_size = 1 << 56
+
+// How many times larger each level's runs are than those of the level before it. Choosing a limit
+// takes work that grows with this, which is why it's bounded.
+pub type Fanout = Int where 2 <= it <= 64
+
+pub type FlushBytes = Size where it >= 1
+
+// A level is for runs of at least floor bytes, and fewer than ceiling.
+pub data Level { floor: Size, ceiling: Int } where floor < ceiling
+
+// Returns enough levels for a run of any size, smallest first.
+pub fn ladder(flush_bytes: FlushBytes, fanout: Fanout) -> List<Level> {
+  var levels: List<Level> = [Level { floor: 0, ceiling: flush_bytes * fanout }]
+  var floor = flush_bytes * fanout
+  while floor <= largest_size {
+    invariant floor >= 1
+    decreases largest_size - floor
+
+    levels.push(Level { floor, ceiling: floor * fanout })
+    floor *= fanout
+  }
+
+  levels
+}
+
+// Finds the runs that are in this level. A run that's older than a larger one counts as being in
+// the larger one's level. That keeps each level in one piece, so that a small run is never stranded
+// between two that it can't be merged with.
+pub fn Level.span(self, slots: [Slot]) -> Span {
+  end = past_newest(slots, @floor)
+  Span { start: past_newest(slots[..end], @ceiling), end }
+}
+
+// Returns the position after the newest run that has at least this many bytes, or 0 if none has.
+fn past_newest(slots: [Slot], bytes: Int) -> Size {
+  claim result <= slots.size
+
+  if slots.find_last_where(slot => slot.run.bytes >= bytes) is some(at) { at + 1 } else { 0 }
+}
+
+// Chooses what to merge, given just this level's runs and the bytes that the merge may use. The
+// choice doesn't depend on the level's limit, which only decides when it's time for a merge.
+//
+// It starts from the two newest runs that fit. An older run is worth rewriting only if that at
+// least doubles it, or if the level has enough data to make a run for the next one.
+pub fn Level.choose(self, slots: [Slot], room: Size) -> Span? {
+  claim if result is some(span) {
+    span.start + 2 <= span.end <= slots.size
+      and (every at in span.start..span.end { slots[at].is_idle() })
+      and slots[span.start..span.end].sum(slot => slot.run.bytes) <= room
+  }
+
+  claim if result is none {
+    every at in 1..slots.size { not pair_fits(slots, at, room) }
+  }
+
+  newest = try newest_pair(slots, room)
+  is_full = total_bytes(slots.filter(slot => slot.is_idle())) >= @ceiling
+  var start = newest - 1, taken = slots[newest - 1].run.bytes + slots[newest].run.bytes
+  while start > 0 {
+    invariant start < newest and every at in start..=newest { slots[at].is_idle() }
+    invariant taken == slots[start..newest + 1].sum(slot => slot.run.bytes) and taken <= room
+    decreases start
+
+    older = slots[start - 1]
+    if not older.is_idle() or older.run.bytes > room - taken { break }
+    if older.run.bytes > taken and not is_full { break }
+    start -= 1
+    taken += older.run.bytes
+  }
+
+  Span { start, end: newest + 1 }
+}
+
+// Returns the position of the newest run that can be merged with the one before it.
+fn newest_pair(slots: [Slot], room: Size) -> Size? {
+  claim if result is some(at) { 1 <= at < slots.size and pair_fits(slots, at, room) }
+  claim if result is none {
+    every at in 1..slots.size { not pair_fits(slots, at, room) }
+  }
+
+  for at in reverse 1..slots.size {
+    if pair_fits(slots, at, room) { return at }
+  }
+
+  none
+}
+
+fn pair_fits(slots: [Slot], at: Int, room: Size) -> Bool {
+  require 1 <= at < slots.size
+
+  older = slots[at - 1]
+  newer = slots[at]
+  older.is_idle() and newer.is_idle() and older.run.bytes + newer.run.bytes <= room
+}

@@ -1,0 +1,57 @@
+import ./runs { MergeId, Run }
+
+const first_level = Level { floor: 0, ceiling: 80 }
+
+fn idle(sizes: [Size]) -> List<Slot> { sizes.map(bytes => Slot { run: Run { id: 0, bytes } }) }
+
+fn chosen(sizes: [Size], room: Size) -> (Int, Int)? {
+  first_level.choose(idle(sizes), room).map(span => (span.start, span.end))
+}
+
+test "each level's runs are a fanout larger than the last one's" {
+  expect ladder(10, 8).first_items(3).map(level => level.ceiling) == [80, 640, 5120]
+}
+
+test "a small run that's older than a large one is in the large one's level" {
+  slots = idle([700, 5, 80, 79, 10])
+  spans = ladder(10, 8).first_items(4).map(level => level.span(slots))
+  expect spans.map(span => (span.start, span.end)) == [(3, 5), (1, 3), (0, 1), (0, 0)]
+}
+
+test "the levels share out all the runs" (sizes: List<Size>, flush: FlushBytes, fanout: Fanout) {
+  slots = idle(sizes)
+  var end = slots.size
+  for level in ladder(flush, fanout) {
+    expect level.span(slots).end == end
+    end = level.span(slots).start
+  }
+
+  expect end == 0
+}
+
+test chosen {
+  [], 99               => none
+  [10], 99             => none
+  [10, 10, 10, 10], 99 => (0, 4)
+  [21, 10, 10], 99     => (1, 3)  // The oldest wouldn't be doubled.
+  [20, 10, 10], 99     => (0, 3)
+  [59, 10, 10], 99     => (1, 3)
+  [60, 10, 10], 99     => (0, 3)  // The level is full.
+  [10, 10, 10, 10], 30 => (1, 4)
+  [10, 10, 50], 59     => (0, 2)
+  [10, 10], 19         => none
+  [0, 0], 0            => (0, 2)
+}
+
+test "a merge neither takes nor jumps over a run that's being merged" {
+  var slots = idle([10, 10, 10, 10, 10])
+  slots[2].merge = MergeId(0)
+  expect first_level.choose(slots, 99) == Span { start: 3, end: 5 }
+  expect first_level.choose(slots[..4], 99) == Span { start: 0, end: 2 }
+  expect first_level.choose(slots[1..4], 99) is none
+}
+
+test "a level of the largest runs doesn't overflow" {
+  expect chosen(List.filled(300, Size(largest_size)), largest_size) is none
+  expect chosen(List.filled(300, Size(largest_size)) + [1, 1], largest_size) == (300, 302)
+}
