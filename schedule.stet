@@ -1,0 +1,203 @@
+// Keeps track of the runs and the unfinished merges, and says which merge is due. The rules that
+// keep a store safe are all here, and hold whichever limits the cost model picks.
+import ./levels { Level }
+import ./runs { MergeId, Run, Slot, Span }
+
+// How many runs a level may hold without a merge coming due.
+pub type Limit = Size where it >= 1
+
+// A merge to perform. Its runs are adjacent in age, and are listed oldest first.
+pub data Merge { id: MergeId, level: Size, runs: List<Run> }
+
+// Why a report was refused. A refused report changes nothing.
+pub type Refusal =
+  | duplicate_run(Int)
+  | unknown_run(Int)
+  | run_is_merging(Int)
+  | unknown_merge(MergeId)
+  | spare_in_use(Int)
+
+Refusal is Shown {
+  fn text(self) -> Text {
+    match self {
+      :duplicate_run(id) => "there's already a run with the id {id}"
+      :unknown_run(id) => "there's no run with the id {id}"
+      :run_is_merging(id) => "run {id} is in an unfinished merge"
+      :unknown_merge(id) => "merge {Int(id)} isn't in progress"
+      :spare_in_use(bytes) => "the merges in progress need {bytes} bytes of spare space"
+    }
+  }
+}
+
+pub data Due { level: Size, span: Span }
+
+pub type Schedule {
+  pub readonly levels: List<Level>,
+  pub readonly limits: List<Limit>,
+  pub readonly slots: List<Slot>,
+  pub readonly spare: Size,
+  merges_started: Int,
+} where limits.size == levels.size
+  // The merges in progress never need more than the spare space.
+  claim space_needed(@slots) <= @spare
+
+  // No two runs have the same id.
+  claim every i in 0..@slots.size {
+    every j in 0..i { @slots[i].run.id != @slots[j].run.id }
+  }
+
+  // The runs of an unfinished merge stay adjacent.
+  claim every i in 0..@slots.size {
+    every j in 0..i {
+      if @slots[j].merge is not none and @slots[j].merge == @slots[i].merge {
+        @slots[j + 1].merge == @slots[j].merge
+      }
+    }
+  }
+
+  // The next merge's id is one that no run has.
+  claim every slot in @slots {
+    if slot.merge is some(id) { Int(id) < @merges_started }
+  }
+
+// A merge needs as much space as its inputs hold, since it writes its output before they're freed.
+pub spec fn space_needed(slots: [Slot]) -> Int {
+  slots.sum(slot => if slot.merge is none { 0 } else { slot.run.bytes })
+}
+
+pub fn Schedule.new(take levels: List<Level>, limit: Limit, spare: Size) -> Schedule {
+  claim result.slots.is_empty() and result.spare == spare
+
+  limits = List.filled(levels.size, limit)
+  Schedule { levels, limits, slots: [], spare, merges_started: 0 }
+}
+
+pub fn Schedule.reserved(self) -> Size {
+  claim result == space_needed(@slots)
+
+  @slots.sum(slot => if slot.is_idle() { 0 } else { slot.run.bytes })
+}
+
+// Adds a run that's newer than all the others.
+pub fn Schedule.add(edit self, run: Run) fails Refusal {
+  claim fails == (old @slots).any(slot => slot.run.id == run.id)
+  claim if fails { identical(self, old self) } else { @slots == old @slots + [Slot { run }] }
+  claim @spare == old @spare
+
+  if @slots.any(slot => slot.run.id == run.id) { fail :duplicate_run(run.id) }
+  @slots.push(Slot { run })
+}
+
+// Says whether a level has more runs than its limit, apart from those that are being merged.
+pub fn Schedule.is_over_limit(self, level: Size) -> Bool {
+  require level < @levels.size
+
+  span = @levels[level].span(@slots)
+  @slots[span.start..span.end].count(slot => slot.is_idle()) > @limits[level]
+}
+
+// Returns the runs that a level is due to merge, if there's room to merge any.
+pub fn Schedule.due_in(self, level: Size) -> Span? {
+  require level < @levels.size
+  claim if result is some(span) { @can_merge(span) }
+
+  if not @is_over_limit(level) { return none }
+  span = @levels[level].span(@slots)
+  chosen = try @levels[level].choose(@slots[span.start..span.end], @spare - @reserved())
+  Span { start: span.start + chosen.start, end: span.start + chosen.end }
+}
+
+// The lowest level goes first, since its merges remove the most runs for the bytes that they write.
+pub fn Schedule.due(self) -> Due? {
+  claim if result is some(due) { due.level < @levels.size and @due_in(due.level) == due.span }
+  claim if result is none {
+    every level in 0..@levels.size { @due_in(level) is none }
+  }
+
+  for level in 0..@levels.size {
+    if @due_in(level) is some(span) { return Due { level, span } }
+  }
+
+  none
+}
+
+// Whether these are two or more runs that no merge has taken, and that fit in the space that's
+// left.
+pub spec fn Schedule.can_merge(self, span: Span) -> Bool {
+  span.start + 2 <= span.end <= @slots.size
+    and (every at in span.start..span.end { @slots[at].merge is none })
+    and space_needed(@slots) + @slots[span.start..span.end].sum(slot => slot.run.bytes) <= @spare
+}
+
+// Returns the merge that's due, and holds its runs and its space until it's finished or canceled.
+pub fn Schedule.start(edit self) -> Merge? {
+  spec before = old @slots
+
+  claim (result is none) == ((old self).due() is none)
+  claim if result is none { identical(self, old self) }
+  claim @spare == old @spare
+  claim if result is some(merge) and (old self).due() is some(Due { span, .. }) {
+    (old self).can_merge(span)
+      and merge.runs == before[span.start..span.end].map(slot => slot.run)
+      and before.all(slot => slot.merge != merge.id)
+      and @slots
+        == before[..span.start]
+          + merge.runs.map(run => Slot { run, merge: merge.id })
+          + before[span.end..]
+  }
+
+  Due { level, span } = try @due()
+  id = MergeId(@merges_started)
+  runs = @slots[span.start..span.end].map(slot => slot.run)
+  @merges_started += 1
+  @slots.replace_range(span.start, span.end, runs.map(run => Slot { run, merge: id }))
+  Merge { id, level, runs }
+}
+
+// Finds the runs of an unfinished merge.
+pub fn Schedule.span_of(self, id: MergeId) -> Span? {
+  claim (result is none) == @slots.all(slot => slot.merge != id)
+  claim if result is some(span) {
+    span.start < span.end <= @slots.size
+      and every at, slot in @slots { (slot.merge == id) == (span.start <= at < span.end) }
+  }
+
+  start = try @slots.find_where(slot => slot.merge == id)
+  var end = start + 1
+  while end < @slots.size and @slots[end].merge == id {
+    invariant start < end <= @slots.size and every at in start..end { @slots[at].merge == id }
+    decreases @slots.size - end
+
+    end += 1
+  }
+
+  Span { start, end }
+}
+
+// Puts a merge's output, if anything was left, in place of its runs.
+pub fn Schedule.finish(edit self, id: MergeId, output: Run?) fails Refusal {
+  spec before = old @slots
+
+  claim succeeds
+    == (before.any(slot => slot.merge == id)
+      and before.all(slot => slot.merge == id or slot.run.id != output?.id))
+
+  claim if fails { identical(self, old self) }
+  claim @spare == old @spare
+  claim if succeeds and (old self).span_of(id) is some(span) {
+    if output is some(run) {
+      @slots == before[..span.start] + [Slot { run }] + before[span.end..]
+    } else {
+      @slots == before[..span.start] + before[span.end..]
+    }
+  }
+
+  span = @span_of(id) else fail :unknown_merge(id)
+  run = output else {
+    @slots.remove_range(span.start, span.end)
+    return
+  }
+
+  if @slots.any(slot => slot.run.id == run.id and slot.merge != id) { fail :duplicate_run(run.id) }
+  @slots.replace_range(span.start, span.end, [Slot { run }])
+}

@@ -1,0 +1,62 @@
+import ./levels { ladder }
+
+// Level 0 is for runs of under 80 bytes. The runs get the ids 0, 1, 2 and so on.
+fn holding(sizes: [Size], limit: Limit, spare: Size = 10_000) -> Schedule {
+  var schedule = Schedule.new(ladder(10, 8), limit, spare)
+  for id, bytes in sizes { schedule.add(Run { id, bytes }) }
+  schedule
+}
+
+fn Schedule.ids(self) -> List<Int> { @slots.map(slot => slot.run.id) }
+fn Schedule.must_start(edit self) -> Merge { @start() else panic("no merge was due") }
+fn Merge.ids(self) -> List<Int> { @runs.map(run => run.id) }
+
+test "a merge comes due when a level has more runs than its limit" {
+  var schedule = holding([100, 10, 10, 10], 3)
+  expect schedule.start() is none
+  schedule.add(Run { id: 4, bytes: 10 })
+  expect schedule.must_start().ids() == [1, 2, 3, 4]
+  expect schedule.reserved() == 40 and schedule.start() is none
+}
+
+test "an output takes its runs' place, even if newer runs have arrived" {
+  var schedule = holding([100, 10, 10], 1)
+  merge = schedule.must_start()
+  schedule.add(Run { id: 3, bytes: 10 })
+  schedule.finish(merge.id, Run { id: 9, bytes: 15 })
+  expect schedule.ids() == [0, 9, 3] and schedule.reserved() == 0
+}
+
+test "an output may be missing, be larger than its inputs or reuse an input's id" {
+  var schedule = holding([100, 10, 10], 1)
+  output = each(none, some(Run { id: 1, bytes: 25 }))
+  schedule.finish(schedule.must_start().id, output)
+  expect schedule.ids() == if output is none { [0] } else { [0, 1] }
+}
+
+test "the lowest level goes first, and another waits until there's room for it" {
+  var schedule = holding([100, 100, 10, 10], 1, spare: 219)
+  small = schedule.must_start()
+  expect small.level == 0 and schedule.start() is none
+  schedule.finish(small.id, Run { id: 9, bytes: 20 })
+  expect schedule.must_start().ids() == [0, 1]
+}
+
+test "merges can finish in any order" {
+  var schedule = holding([100, 100, 10, 10], 1, spare: 220)
+  small = schedule.must_start()
+  large = schedule.must_start()
+  schedule.finish(large.id, Run { id: 8, bytes: 200 })
+  schedule.finish(small.id, Run { id: 9, bytes: 20 })
+  expect schedule.ids() == [8, 9]
+}
+
+test "a run's id can't be used twice, and a merge can't be finished twice" {
+  var schedule = holding([100, 10, 10], 1)
+  expect schedule.add(Run { id: 1, bytes: 5 }) fails :duplicate_run(1)
+  merge = schedule.must_start()
+  expect schedule.finish(merge.id, Run { id: 0, bytes: 20 }) fails :duplicate_run(0)
+  schedule.finish(merge.id, Run { id: 9, bytes: 20 })
+  expect schedule.finish(merge.id, none) fails :unknown_merge(_)
+  expect schedule.ids() == [0, 9]
+}
