@@ -201,3 +201,39 @@ pub fn Schedule.finish(edit self, id: MergeId, output: Run?) fails Refusal {
   if @slots.any(slot => slot.run.id == run.id and slot.merge != id) { fail :duplicate_run(run.id) }
   @slots.replace_range(span.start, span.end, [Slot { run }])
 }
+
+// Gives back a merge's runs and its space.
+pub fn Schedule.cancel(edit self, id: MergeId) fails Refusal {
+  claim succeeds == (old @slots).any(slot => slot.merge == id)
+  claim if fails { identical(self, old self) }
+  claim @spare == old @spare and @slots.size == old @slots.size
+  claim every at, slot in old @slots {
+    @slots[at] == if slot.merge == id { Slot { run: slot.run } } else { slot }
+  }
+
+  span = @span_of(id) else fail :unknown_merge(id)
+  released = @slots[span.start..span.end].map(slot => Slot { run: slot.run })
+  @slots.replace_range(span.start, span.end, released)
+}
+
+// Forgets a run that the store has dropped without merging it.
+pub fn Schedule.remove(edit self, id: Int) fails Refusal {
+  claim succeeds == (old @slots).any(slot => slot.run.id == id and slot.merge is none)
+  claim if fails { identical(self, old self) }
+  claim @spare == old @spare
+  claim every at, slot in old @slots {
+    if succeeds and slot.run.id == id { @slots == (old @slots).without(at) }
+  }
+
+  at = @slots.find_where(slot => slot.run.id == id) else fail :unknown_run(id)
+  if not @slots[at].is_idle() { fail :run_is_merging(id) }
+  @slots.remove(at)
+}
+
+pub fn Schedule.set_spare(edit self, bytes: Size) fails Refusal {
+  claim succeeds == (space_needed(old @slots) <= bytes)
+  claim if fails { identical(self, old self) } else { @spare == bytes and @slots == old @slots }
+
+  if @reserved() > bytes { fail :spare_in_use(@reserved()) }
+  @spare = bytes
+}

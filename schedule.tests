@@ -60,3 +60,40 @@ test "a run's id can't be used twice, and a merge can't be finished twice" {
   expect schedule.finish(merge.id, none) fails :unknown_merge(_)
   expect schedule.ids() == [0, 9]
 }
+
+test "a canceled merge is proposed again, under a new id" {
+  var schedule = holding([10, 10], 1)
+  first = schedule.must_start()
+  schedule.cancel(first.id)
+  expect schedule.reserved() == 0
+  second = schedule.must_start()
+  expect second.runs == first.runs and second.id != first.id
+  expect schedule.cancel(first.id) fails :unknown_merge(_)
+  expect schedule.finish(first.id, none) fails :unknown_merge(_)
+}
+
+test "a run can be dropped, unless it's being merged" {
+  var schedule = holding([100, 10, 10], 1)
+  _ = schedule.must_start()
+  expect schedule.remove(1) fails :run_is_merging(1)
+  schedule.remove(0)
+  expect schedule.remove(0) fails :unknown_run(0)
+  expect schedule.ids() == [1, 2]
+}
+
+test "the spare space can't be cut below what's in use" {
+  var schedule = holding([10, 10, 10], 1, spare: 19)
+  expect schedule.start() is none
+  schedule.set_spare(25)
+  expect schedule.must_start().ids() == [1, 2]
+  expect schedule.set_spare(19) fails :spare_in_use(20)
+  schedule.set_spare(20)
+}
+
+test "a refusal says what was wrong" {
+  expect "{Refusal.duplicate_run(7)}" == "there's already a run with the id 7"
+  expect "{Refusal.unknown_run(7)}" == "there's no run with the id 7"
+  expect "{Refusal.run_is_merging(7)}" == "run 7 is in an unfinished merge"
+  expect "{Refusal.unknown_merge(MergeId(7))}" == "merge 7 isn't in progress"
+  expect "{Refusal.spare_in_use(7)}" == "the merges in progress need 7 bytes of spare space"
+}
