@@ -101,6 +101,12 @@ pub fn Schedule.due_in(self, level: Size) -> Span? {
   require level < @levels.size
   claim if result is some(span) { @can_merge(span) }
 
+  // A level that's over its limit only goes without a merge if no two of its runs can be merged.
+  spec held = @levels[level].span(@slots)
+  claim if result is none and @is_over_limit(level) {
+    every at in held.start..held.end - 1 { not @can_merge(Span { start: at, end: at + 2 }) }
+  }
+
   if not @is_over_limit(level) { return none }
   span = @levels[level].span(@slots)
   chosen = try @levels[level].choose(@slots[span.start..span.end], @spare - @reserved())
@@ -236,4 +242,33 @@ pub fn Schedule.set_spare(edit self, bytes: Size) fails Refusal {
 
   if @reserved() > bytes { fail :spare_in_use(@reserved()) }
   @spare = bytes
+}
+
+// Moves each level's limit as far toward its target as it can go without making a merge due. The
+// first target is level 0's, and levels that have none keep their limits.
+pub fn Schedule.move_limits(edit self, targets: [Limit]) {
+  require targets.size <= @levels.size
+  claim identical(self, Schedule { ..old self, limits: @limits })
+
+  // No merge comes due, and none that was due grows.
+  claim every level in 0..@levels.size {
+    if @due_in(level) is some(span) { (old self).due_in(level) == span }
+  }
+
+  // A limit reaches its target, or else stops on the way there, where its level has no room left.
+  claim every level, target in targets {
+    @limits[level] == target
+      or target < @limits[level] <= min((old @limits)[level], @levels[level].span(@slots).size())
+  }
+
+  @limits = List.filled_by(@limits.size, level => {
+    target = targets.get(level) else return @limits[level]
+    toward(target, @limits[level], @levels[level].span(@slots).size())
+  })
+}
+
+// A limit can rise at once, but it only falls as merges leave the level with fewer runs. Those that
+// are being merged count too, since they come back if their merge is canceled.
+fn toward(target: Limit, limit: Limit, runs_held: Size) -> Limit {
+  max(target, min(limit, runs_held))
 }

@@ -97,3 +97,35 @@ test "a refusal says what was wrong" {
   expect "{Refusal.unknown_merge(MergeId(7))}" == "merge 7 isn't in progress"
   expect "{Refusal.spare_in_use(7)}" == "the merges in progress need 7 bytes of spare space"
 }
+
+test "lowering every limit to 1 makes no merge due" {
+  var schedule = holding([100, 100, 100, 10, 10], 8)
+  schedule.move_limits([1, 1])
+  expect schedule.limits[..3] == [2, 3, 8] and schedule.start() is none
+}
+
+test "a lower limit is reached through the merge that the next run brings on" {
+  var schedule = holding([100, 100, 10, 10], 8)
+  schedule.move_limits([1, 1])
+  schedule.add(Run { id: 4, bytes: 10 })
+  merge = schedule.must_start()
+  expect merge.ids() == [2, 3, 4]
+  schedule.finish(merge.id, Run { id: 9, bytes: 30 })
+  schedule.move_limits([1, 1])
+  expect schedule.limits[..2] == [1, 2] and schedule.start() is none
+}
+
+test "a higher limit applies at once, even to a merge that was due" {
+  var schedule = holding([10, 10, 10], 2)
+  schedule.move_limits([3])
+  expect schedule.start() is none
+}
+
+test "a limit doesn't fall on the strength of a merge that may be canceled" {
+  var schedule = holding([30, 10, 10], 2)
+  merge = schedule.must_start()
+  schedule.move_limits([3])
+  schedule.move_limits([1])
+  schedule.cancel(merge.id)
+  expect schedule.start() is none
+}
