@@ -1,0 +1,120 @@
+// Measures what the store is being asked to do, and what its reads cost. Times are in microseconds.
+
+// The number of operations after which an earlier one counts half as much.
+pub type HalfLife = Size where it >= 1
+
+// The share of recent operations that was of each kind. The shares add up to 1.
+pub data Mix { writes: F64, lookups: F64, scans: F64 }
+
+// A measured amount for each unit of something, in which older samples count for less.
+pub type Rate { amount: F64 = 0.0, units: F64 = 0.0 }
+
+pub fn Rate.new() -> Rate { Rate {} }
+
+// Adds a sample, and leaves the earlier ones with the share `kept` of their weight. A sample of no
+// units says nothing about the rate.
+pub fn Rate.add(edit self, amount: F64, units: F64, kept: F64) {
+  if units <= 0.0 { return }
+  @amount = @amount * kept + amount
+  @units = @units * kept + units
+}
+
+pub fn Rate.value(self) -> F64? {
+  if @units > 0.0 { @amount / @units } else { none }
+}
+
+// Adds a value that held for this many operations. The result is the same however those operations
+// are split into reports.
+pub fn Rate.add_steady(edit self, value: F64, operations: Int, half_life: HalfLife) {
+  // This is 1 - 2^-x, in a form that doesn't round to 0 when x is tiny.
+  weight = -(F64(operations) / F64(half_life) * 0.5.ln()).expm1()
+  @add(value * weight, weight, 1.0 - weight)
+}
+
+pub type MixMeter { half_life: HalfLife, writes: Rate, lookups: Rate, scans: Rate }
+
+pub fn MixMeter.new(half_life: HalfLife) -> MixMeter {
+  MixMeter { half_life, writes: Rate(), lookups: Rate(), scans: Rate() }
+}
+
+pub fn MixMeter.add(edit self, writes: Size, lookups: Size, scans: Size) {
+  total = writes + lookups + scans
+  if total == 0 { return }
+  @writes.add_steady(F64(writes) / F64(total), total, @half_life)
+  @lookups.add_steady(F64(lookups) / F64(total), total, @half_life)
+  @scans.add_steady(F64(scans) / F64(total), total, @half_life)
+}
+
+// Until something is reported, the store is taken to be only written to. That's the safer guess,
+// since a merge that was put off can still be done, and one that was wasted can't be undone.
+pub fn MixMeter.mix(self) -> Mix {
+  Mix {
+    writes: @writes.value() else 1.0,
+    lookups: @lookups.value() else 0.0,
+    scans: @scans.value() else 0.0,
+  }
+}
+
+// What one read costs. Only the part for each run can be saved by merging, so a long scan or a slow
+// disk behind good filters is no reason to merge more.
+pub data ReadCost { fixed: F64, per_run: F64 }
+
+pub fn ReadCost.with_runs(self, runs: F64) -> F64 { @fixed + @per_run * runs }
+
+// The reads that were timed while the store had one number of runs.
+data Stint { runs: Size, reads: F64, time: F64 }
+
+// About the last fifty changes in the number of runs decide the cost of a run.
+const kept_per_stint = 0.98
+
+// Learns the cost of one kind of read.
+pub type ReadMeter {
+  guess: ReadCost,
+  half_life: HalfLife,
+  mean_time: Rate = Rate(),
+  mean_runs: Rate = Rate(),
+  per_run: Rate = Rate(),
+  stint: Stint? = none,
+  previous: Stint? = none,
+}
+
+pub fn ReadMeter.new(guess: ReadCost, half_life: HalfLife) -> ReadMeter {
+  ReadMeter { guess, half_life }
+}
+
+// Adds some reads, which took this time in all while the store had this many runs.
+pub fn ReadMeter.add(edit self, reads: Size, time: F64, runs: Size) {
+  if reads == 0 { return }
+  @mean_time.add_steady(time / F64(reads), reads, @half_life)
+  @mean_runs.add_steady(F64(runs), reads, @half_life)
+  if edit @stint is some(stint) and stint.runs == runs {
+    stint.reads += F64(reads)
+    stint.time += time
+    return
+  }
+
+  if @previous is some(before) and @stint is some(after) { compare(edit @per_run, before, after) }
+  @previous = @stint
+  @stint = Stint { runs, reads: F64(reads), time }
+}
+
+// Fits the change in time to the change in runs, by least squares. Only neighboring stints are
+// compared, so that reads that slow down for some other reason aren't blamed on the runs.
+fn compare(edit per_run: Rate, before: Stint, after: Stint) {
+  more_runs = F64(after.runs - before.runs)
+  more_time = after.time / after.reads - before.time / before.reads
+
+  // A difference is only as certain as the side with fewer reads.
+  weight = before.reads * after.reads / (before.reads + after.reads)
+  per_run.add(weight * more_runs * more_time, weight * more_runs * more_runs, kept_per_stint)
+}
+
+pub fn ReadMeter.cost(self) -> ReadCost {
+  time = @mean_time.value() else return @guess
+  runs = @mean_runs.value() else return @guess
+
+  // Whatever noise says, a run can't speed a read up, or account for more than all of its time.
+  per_run = max(@per_run.value() else @guess.per_run, 0.0)
+  if per_run * runs > time { return ReadCost { fixed: 0.0, per_run: time / runs } }
+  ReadCost { fixed: time - per_run * runs, per_run }
+}
