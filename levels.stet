@@ -1,7 +1,5 @@
 // Divides a store into levels by the sizes of its runs, and chooses which runs of a level to merge.
-import ./runs { Slot, Span, total_bytes }
-
-const largest_size = 1 << 56
+import ./runs { Slot, Span, largest_size, total_bytes }
 
 // How many times larger each level's runs are than those of the level before it. Choosing a limit
 // takes work that grows with this, which is why it's bounded.

@@ -1,5 +1,7 @@
 // The runs of a store, as the tuner sees them. Every list of them is in order of age, oldest first.
 
+pub const largest_size = 1 << 56
+
 // A sorted run. The store chooses the id, such as a file's number.
 pub data Run { id: Int, bytes: Size }
 

@@ -1,0 +1,60 @@
+import ./levels { ladder }
+
+const only_writes = Prices { per_rewrite: 1.0, per_run: 0.0 }
+const only_reads = Prices { per_rewrite: 0.0, per_run: 1.0 }
+
+// Levels for flushes of 1,000 bytes and a fanout of 8, with one overlap for each.
+fn levels_with(overlaps: [F64]) -> List<Choices> {
+  levels = ladder(1000, 8)
+  List.filled_by(overlaps.size, at => {
+    Choices { level: levels[at], overlap: overlaps[at], lowest: 1, highest: 8 }
+  })
+}
+
+test "with only writes, each byte is rewritten once for each level" {
+  expect plan(levels_with([0.0, 0.0]), 1000, only_writes)
+    == Plan { limits: [7, 7], rewrites: 2.0, runs: 7.0 }
+}
+
+test "with only reads, each level has one run" {
+  // A level's merges read 2 + 3 + … + 8 = 35 units, and it's empty for one arrival in 8.
+  expect plan(levels_with([0.0, 0.0]), 1000, only_reads)
+    == Plan { limits: [1, 1], rewrites: 2.0 * 35.0 / 8.0, runs: 2.0 * 7.0 / 8.0 }
+}
+
+test "the more that a run costs, the lower the limit" {
+  limits = [0.0, 0.1, 0.5, 1.0, 3.0, 100.0].map(per_run => {
+    plan(levels_with([0.0]), 1000, Prices { per_rewrite: 1.0, per_run }).limits[0]
+  })
+
+  expect limits == [7, 7, 4, 3, 2, 1]
+}
+
+test "a level that little data reaches gets a lower limit" {
+  prices = Prices { per_rewrite: 1.0, per_run: 0.3 }
+  expect plan(levels_with([0.0, 0.0]), 1000, prices).limits[1] == 7
+  expect plan(levels_with([1.0 / 4000.0, 0.0]), 1000, prices).limits[1] == 1
+}
+
+test "a flush that's too large for a level costs nothing there" {
+  expect plan(levels_with([0.0]), 9000, only_writes) == Plan { limits: [1] }
+}
+
+test "the overlap of a merge of two runs predicts that merge" {
+  inputs = [imagined(4096), imagined(1024)]
+  output: Size = each(4096, 4608, 5120)
+  sample = overlap_sample(inputs, output)
+  expect merged_size(inputs, sample.dropped / sample.products) == output
+}
+
+test "an output that's larger than its inputs has no overlap" {
+  expect overlap_sample([imagined(10), imagined(10)], 25).dropped == 0.0
+}
+
+test "a plan is finite for runs of any size" (flush: Size, at: u8, overlap: u8) {
+  all_levels = ladder(1, 8)
+  level = all_levels[Int(at) % all_levels.size]
+  choices = Choices { level, overlap: F64(overlap) / F64(level.ceiling), lowest: 1, highest: 3 }
+  best = plan([choices], flush, only_writes)
+  expect 0.0 <= best.rewrites < F64.infinity() and 0.0 <= best.runs < F64.infinity()
+}
