@@ -75,7 +75,15 @@ pub fn Schedule.new(take levels: List<Level>, limit: Limit, spare: Size) -> Sche
 pub fn Schedule.reserved(self) -> Size {
   claim result == space_needed(@slots)
 
-  @slots.sum(slot => if slot.is_idle() { 0 } else { slot.run.bytes })
+  var total = 0
+  for at, slot in @slots {
+    invariant total == space_needed(@slots[..at])
+
+    prove space_needed(@slots) == space_needed(@slots[..at + 1]) + space_needed(@slots[at + 1..])
+    if not slot.is_idle() { total += slot.run.bytes }
+  }
+
+  total
 }
 
 // Adds a run that's newer than all the others.
@@ -86,6 +94,14 @@ pub fn Schedule.add(edit self, run: Run) fails Refusal {
 
   if @slots.any(slot => slot.run.id == run.id) { fail :duplicate_run(run.id) }
   @slots.push(Slot { run })
+}
+
+// Returns the level of the run at this position.
+pub fn Schedule.level_of(self, at: Size) -> Size {
+  claim result < @levels.size
+
+  level = @levels.find_where(level => level.span(@slots).start <= at)
+  level else panic("the last level takes runs of any size, so it starts at 0")
 }
 
 // Says whether a level has more runs than its limit, apart from those that are being merged.
@@ -150,6 +166,10 @@ pub fn Schedule.start(edit self) -> Merge? {
         == before[..span.start]
           + merge.runs.map(run => Slot { run, merge: merge.id })
           + before[span.end..]
+  }
+
+  claim if result is some(merge) {
+    space_needed(@slots) == space_needed(before) + merge.runs.sum(run => run.bytes)
   }
 
   Due { level, span } = try @due()
