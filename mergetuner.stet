@@ -20,6 +20,8 @@ pub type MergeId = runs.MergeId
 pub type Merge = schedule.Merge
 pub type Refusal = schedule.Refusal
 pub type Operations = model.Operations
+pub type Costs = model.Costs
+pub type Mix = workload.Mix
 pub type Elapsed = model.Elapsed
 pub type FlushBytes = levels.FlushBytes
 pub type Fanout = levels.Fanout
@@ -39,6 +41,25 @@ pub data Options {
   highest_limit: AllowedLimit = 8,
   half_life: HalfLife = 1_000_000,
 } where lowest_limit <= highest_limit
+
+pub data Forecast {
+  // The measured mix that the limits are picked for.
+  mix: Mix,
+  // Reads with the runs that the store has now, and writes under the limits that are in force.
+  now: Costs,
+  // The long-run averages once every level has reached its target, if merges have room and keep up.
+  tuned: Costs,
+}
+
+pub data LevelStatus {
+  runs: Size,
+  // The limit that's in force, and the one that it's moving toward.
+  limit: Size,
+  target: Size,
+  // The level is over its limit, but no merge of it can start. It needs more spare space, or for
+  // other merges to finish.
+  is_blocked: Bool,
+}
 
 pub type Tuner { options: Options, schedule: Schedule, model: Model }
   // A merge keeps its runs until it's finished or canceled.
@@ -150,6 +171,33 @@ pub fn Tuner.set_spare_bytes(edit self, bytes: Size) fails Refusal {
   @schedule.set_spare(bytes)
 }
 
+// Predicts what reads and writes cost.
+pub fn Tuner.forecast(self) -> Forecast {
+  var choices = @choices()
+  tuned = @plan(choices)
+  for at in 0..choices.size {
+    limit = @schedule.limits[at]
+    choices[at] = Choices { ..choices[at], lowest: limit, highest: limit }
+  }
+
+  Forecast {
+    mix: @model.measured_mix(),
+    now: @model.costs(@plan(choices).rewrites, F64(@schedule.slots.size)),
+    tuned: @model.costs(tuned.rewrites, tuned.runs),
+  }
+}
+
+// Describes each level, from level 0 up to that of the oldest run.
+pub fn Tuner.levels(self) -> List<LevelStatus> {
+  targets = @plan(@choices()).limits
+  List.filled_by(targets.size, at => LevelStatus {
+    runs: @schedule.levels[at].span(@schedule.slots).size(),
+    limit: @schedule.limits[at],
+    target: targets[at],
+    is_blocked: @schedule.is_over_limit(at) and @schedule.due_in(at) is none,
+  })
+}
+
 // Returns the store's runs, oldest first, including those that are being merged.
 pub fn Tuner.runs(self) -> List<Run> { @schedule.slots.map(slot => slot.run) }
 
@@ -170,7 +218,7 @@ fn Tuner.retune(edit self) {
   @schedule.move_limits(@plan(@choices()).limits)
 }
 
-// Describes each level from 0 up to that of the oldest run.
+// Returns what the planner needs to know of each level, from 0 up to that of the oldest run.
 fn Tuner.choices(self) -> List<Choices> {
   claim result.size <= @schedule.levels.size
 

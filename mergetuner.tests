@@ -53,3 +53,38 @@ test "the tuner keeps to the limits that it's allowed" {
   var tuner = Tuner.new(Options { ..small, lowest_limit: 3, highest_limit: 3 })
   expect tuner.work(each(writing, scanning), 0, 4).map(merge => merge.runs.size) == [4]
 }
+
+test "a level's target moves with the mix, and its limit follows" {
+  var tuner = Tuner.new(small)
+  _ = tuner.work(writing, 0, 27)
+  tuner.observe(scanning)
+  waiting = LevelStatus { runs: 3, limit: 7, target: 1, is_blocked: false }
+  expect tuner.levels() == [waiting, waiting]
+  _ = tuner.work(scanning, 27, 2)
+  expect tuner.levels()
+    == [LevelStatus { ..waiting, runs: 1, limit: 1 }, LevelStatus { ..waiting, limit: 3 }]
+}
+
+test "a level says when there's no room to merge it" {
+  var tuner = Tuner.new(Options { ..small, spare_bytes: 1999 })
+  expect tuner.work(scanning, 0, 2).is_empty() and tuner.levels()[0].is_blocked
+  tuner.set_spare_bytes(2000)
+  expect not tuner.levels()[0].is_blocked and tuner.start_merge() is not none
+}
+
+test "the forecast shows what the new limits will cost and save" {
+  var tuner = Tuner.new(small)
+  _ = tuner.work(writing, 0, 27)
+  tuner.observe(scanning)
+  Forecast { mix, now, tuned } = tuner.forecast()
+  expect mix.scans > 0.99
+  expect (now.runs, now.rewrites, now.scan) == (6.0, 2.0, 400.0)
+  expect (tuned.runs, tuned.rewrites, tuned.scan) == (1.75, 8.75, 187.5)
+  expect tuned.write > now.write and tuned.lookup < now.lookup
+}
+
+test "an empty store has a forecast" {
+  tuner = Tuner.new(small)
+  expect tuner.forecast().now.runs == 0.0 and tuner.forecast().tuned.rewrites == 1.0
+  expect tuner.levels() == [LevelStatus { runs: 0, limit: 8, target: 7, is_blocked: false }]
+}
