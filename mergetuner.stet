@@ -79,6 +79,21 @@ pub fn Tuner.new(options: Options) -> Tuner {
   }
 }
 
+// Makes a tuner for a store that already has these runs, oldest first. However many there are, and
+// whatever limits they were written under, none is merged until new runs arrive.
+pub fn Tuner.open(options: Options, existing: [Run]) -> Tuner fails Refusal {
+  claim if succeeds {
+    result.runs() == existing and result.spare_bytes() == options.spare_bytes
+  }
+
+  claim if succeeds { result.schedule.due() is none }
+
+  var tuner = Tuner.new(options)
+  tuner.schedule.restore(existing)
+  tuner.retune()
+  tuner
+}
+
 // Reports operations. This is cheap, and never makes a merge due. Read times are put down to the
 // runs that the store has now, so report them before each call that changes its runs.
 pub fn Tuner.observe(edit self, done: Operations) {

@@ -88,3 +88,16 @@ test "an empty store has a forecast" {
   expect tuner.forecast().now.runs == 0.0 and tuner.forecast().tuned.rewrites == 1.0
   expect tuner.levels() == [LevelStatus { runs: 0, limit: 8, target: 7, is_blocked: false }]
 }
+
+test "reopening a store with lower limits doesn't rewrite it" {
+  existing = List.filled_by(20, id => Run { id, bytes: if id < 18 { 9000 } else { 1000 } })
+  var tuner = Tuner.open(Options { ..small, highest_limit: 1 }, existing)
+  expect tuner.runs() == existing and tuner.start_merge() is none
+  expect tuner.levels().map(level => level.limit) == [2, 18]
+  expect tuner.work(writing, 20, 1).map(merge => merge.runs.size) == [3]
+}
+
+test "a store can't be opened with the same run twice" {
+  run = Run { id: 4, bytes: 1000 }
+  expect Tuner.open(small, [run, Run { id: 5, bytes: 1 }, run]) fails :duplicate_run(4)
+}

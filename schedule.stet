@@ -96,6 +96,30 @@ pub fn Schedule.add(edit self, run: Run) fails Refusal {
   @slots.push(Slot { run })
 }
 
+// Adds the runs that a store already had, and raises the limits enough that none is due a merge.
+pub fn Schedule.restore(edit self, existing: [Run]) fails Refusal {
+  require @slots.is_empty()
+  claim @spare == old @spare
+  claim if succeeds { @slots == existing.map(run => Slot { run }) }
+  claim if succeeds {
+    every level in 0..@levels.size { @due_in(level) is none }
+  }
+
+  var ids = Set<Int>()
+  for at, run in existing {
+    invariant every i in 0..at { ids.has(existing[i].id) }
+    invariant every i in 0..at {
+      every j in 0..i { existing[i].id != existing[j].id }
+    }
+
+    if ids.has(run.id) { fail :duplicate_run(run.id) }
+    ids.add(run.id)
+  }
+
+  @slots = existing.map(run => Slot { run })
+  @limits = @limits.map(limit => max(limit, existing.size))
+}
+
 // Returns the level of the run at this position.
 pub fn Schedule.level_of(self, at: Size) -> Size {
   claim result < @levels.size
