@@ -1,0 +1,86 @@
+// A toy store that's driven by the tuner. Its runs hold real keys, but its disk is imaginary, so it
+// works out how long things would have taken. The tuner is told none of these constants.
+import mergetuner { Merge, Operations, Options, Run, Tuner }
+import random
+
+const writes_per_flush = 50  // Give or take 5.
+const bytes_per_key = 200
+const merge_micros_per_byte = 0.02
+
+pub const default_options = Options {
+  flush_bytes: writes_per_flush * bytes_per_key,
+  spare_bytes: 1_000_000_000,
+  half_life: 1000,
+}
+
+// The reads that come with each flush, and the number of keys that writes are spread over.
+pub data Workload { lookups: Size, scans: Size, keys: Int = 1_000_000_000 }
+
+// The time that a stretch of work took, in microseconds.
+pub data Spent { writes: Int = 0, merging: F64 = 0.0, lookups: F64 = 0.0, scans: F64 = 0.0 }
+
+pub fn Spent.total(self) -> F64 { @merging + @lookups + @scans }
+
+pub type Store {
+  pub readonly tuner: Tuner,
+  keys_by_run: Map<Int, List<Int>> = Map(),
+  next_id: Int = 0,
+  rng: random.Rng = random.new(1),
+}
+
+pub fn Store.new(options: Options) -> Store { Store { tuner: Tuner.new(options) } }
+
+pub fn Store.work(edit self, workload: Workload, flushes: Int) -> Spent {
+  var spent = Spent {}
+  for _ in 0..flushes {
+    writes: Size = @rng.between(writes_per_flush - 5, writes_per_flush + 5)
+    runs = F64(@keys_by_run.size)
+    lookup_time = @jitter(F64(workload.lookups) * (80.0 + 3.0 * runs))
+    scan_time = @jitter(F64(workload.scans) * (400.0 + 20.0 * runs))
+    @tuner.observe(Operations {
+      writes,
+      lookups: workload.lookups,
+      scans: workload.scans,
+      lookup_time: duration(lookup_time),
+      scan_time: duration(scan_time),
+    })
+
+    keys = List.filled_by(writes, _ => @rng.below(workload.keys))
+    @tuner.add_run(@write_run(keys))
+    while @tuner.start_merge() is some(merge) { spent.merging += @perform(merge) }
+
+    spent.writes += writes
+    spent.lookups += lookup_time
+    spent.scans += scan_time
+  }
+
+  spent
+}
+
+// Returns the time that the merge took.
+fn Store.perform(edit self, merge: Merge) -> F64 {
+  var keys = List<Int>()
+  for run in merge.runs {
+    keys.append(@keys_by_run.swap_remove(run.id) else panic("a merge only takes the store's runs"))
+  }
+
+  time = @jitter(F64(keys.size * bytes_per_key) * merge_micros_per_byte)
+  @tuner.finish_merge(merge.id, @write_run(keys), duration(time))
+  time
+}
+
+fn Store.write_run(edit self, take keys: List<Int>) -> Run {
+  keys.sort()
+  keys.dedup()
+  run = Run { id: @next_id, bytes: keys.size * bytes_per_key }
+  @next_id += 1
+  @keys_by_run[run.id] = keys
+  run
+}
+
+// Real measurements are noisy, so these are off by up to 5% either way.
+fn Store.jitter(edit self, micros: F64) -> F64 { micros * (0.95 + 0.1 * @rng.float()) }
+
+fn duration(micros: F64) -> Duration {
+  Duration.from_float_seconds(micros / 1_000_000.0) else panic("a time is finite")
+}
