@@ -6,8 +6,9 @@ import ./levels { Level }
 import ./runs { Run, Slot, largest_size, total_bytes }
 import ./schedule { Limit }
 
-// A replay stops once this many times the level's ceiling has arrived. That only happens if
-// overwrites keep the level from filling up, and by then its merges have settled into a cycle.
+// A replay stops once enough runs have arrived to fill the level, and to pass its limit, this many
+// times. That only happens if overwrites keep it from filling up, and by then its merges have
+// settled into a cycle.
 const replayed_fills = 8
 
 // Smaller runs are replayed as if they were this fraction of the ceiling, to bound the work.
@@ -81,12 +82,15 @@ fn replay(choices: Choices, limit: Limit, arrival: Size) -> Outcome {
   level = choices.level
   smallest = max(level.floor, level.ceiling.ceil_div(most_arrivals_per_fill))
   bytes: Size = max(arrival, smallest)
+
+  // Any level is full with this many runs, so higher limits all rewrite each byte once.
+  most_runs = min(limit, most_arrivals_per_fill)
   var slots = List<Slot>(), arrivals = 0, rewritten = 0.0, runs_seen = 0.0
-  for _ in 0..=replayed_fills * (level.ceiling / bytes) {
+  for _ in 0..replayed_fills * max(level.ceiling / bytes, most_runs + 1) {
     runs_seen += F64(slots.size)
     arrivals += 1
     slots.push(imagined(bytes))
-    if slots.size > limit and level.choose(slots, largest_size) is some(span) {
+    if slots.size > most_runs and level.choose(slots, largest_size) is some(span) {
       inputs = slots[span.start..span.end]
       rewritten += F64(total_bytes(inputs))
       output = imagined(merged_size(inputs, choices.overlap))

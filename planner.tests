@@ -58,3 +58,10 @@ test "a plan is finite for runs of any size" (flush: Size, at: u8, overlap: u8) 
   best = plan([choices], flush, only_writes)
   expect 0.0 <= best.rewrites < F64.infinity() and 0.0 <= best.runs < F64.infinity()
 }
+
+test "a limit that's far above the fanout doesn't make merging look free" {
+  // A store that's opened with many runs has a limit as high as their number.
+  (lowest, highest) = each((1, 64), (64, 64), (100_000, 100_000))
+  choices = Choices { level: ladder(1000, 2)[0], overlap: 0.0, lowest, highest }
+  expect plan([choices], 1000, only_writes).rewrites == 1.0
+}
