@@ -4,6 +4,7 @@
 - **Is the spare space a budget, or the free space on the disk?** It's taken as a budget for merges alone, which new runs don't use up. A store whose disk is filling reports a smaller budget. One that's smaller than the merges in progress need is refused, until enough of them are canceled.
 - **How much space does a merge need?** It's taken to need as much as its inputs hold, from when it starts until it's finished or canceled.
 - **Should a store that's only being read be merged?** It isn't. Merges have to "naturally come due", which is taken to mean that a run arrives, so a lower limit has no effect until there are more writes.
+- **May a lower limit ever lead to a merge of the whole store?** Yes, but not alone. A run of that level's size has to arrive first, and put the level over its limit.
 
 ## Rules that must always hold
 1. A merge takes two or more runs that are next to each other in age, and its output takes their place, so an old value never hides a newer one.
@@ -13,3 +14,16 @@
 5. The tuner never loses or invents a run, and a report that it refuses changes nothing.
 6. A level that's over its limit gets a merge, if there's room for one.
 7. The limits follow my workload: more reads mean fewer runs, and more writes mean less rewriting.
+
+## Other rules
+- Level 0 is for runs of less than `flush_bytes` × `fanout`. A run that's older than a larger one is in the larger one's level.
+- Runs that are being merged don't count against their level's limit.
+- A merge starts from its level's two newest free runs that fit. It takes each older one that it would at least double, or all that fit if the level has enough data to make a run for the next.
+- When several levels are due, the lowest goes first. A level with no room for any merge is passed over.
+- A merge's output may reuse the id of one of its inputs, and is accepted even if it's larger than they were. A merge's id is never reused by that tuner, so a second report of it is refused.
+- A run that's being merged can't be removed.
+- Until operations are reported, the store is taken to be only written to.
+- An opened store's limits start as high as the runs that each level holds, even above `highest_limit`.
+- What the tuner has learned isn't saved, and is learned again after `open`.
+- The `tuned` forecast assumes that merges have room and keep up. While the store is growing, the cost of a write includes merges that are still to come.
+- Flushes of less than 1/256 of level 0's size are forecast as if they were that large, which understates their rewriting.
