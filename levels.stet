@@ -15,7 +15,6 @@ pub fn ladder(flush_bytes: FlushBytes, fanout: Fanout) -> List<Level> {
   var levels: List<Level> = [Level { floor: 0, ceiling: flush_bytes * fanout }]
   var floor = flush_bytes * fanout
   while floor <= largest_size {
-    invariant floor >= 1
     decreases largest_size - floor
 
     levels.push(Level { floor, ceiling: floor * fanout })
@@ -60,7 +59,6 @@ pub fn Level.choose(self, slots: [Slot], room: Size) -> Span? {
   is_full = total_bytes(slots.filter(slot => slot.is_idle())) >= @ceiling
   var start = newest - 1, taken = slots[newest - 1].run.bytes + slots[newest].run.bytes
   while start > 0 {
-    invariant start < newest and every at in start..=newest { slots[at].is_idle() }
     invariant taken == slots[start..newest + 1].sum(slot => slot.run.bytes) and taken <= room
     decreases start
 

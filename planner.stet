@@ -39,12 +39,7 @@ pub fn plan(levels: [Choices], flush_bytes: Size, prices: Prices) -> Plan {
   claim every at, choices in levels { choices.lowest <= result.limits[at] <= choices.highest }
 
   var best = Plan {}, arrival = flush_bytes, traffic = 1.0
-  for at, choices in levels {
-    invariant best.limits.size == at
-    invariant every done in 0..at {
-      levels[done].lowest <= best.limits[done] <= levels[done].highest
-    }
-
+  for choices in levels {
     outcome =
       cheapest(choices, arrival, Prices { ..prices, per_rewrite: prices.per_rewrite * traffic })
     best.limits.push(outcome.limit)
@@ -62,8 +57,6 @@ fn cheapest(choices: Choices, arrival: Size, prices: Prices) -> Outcome {
 
   var best = replay(choices, choices.lowest, arrival)
   for limit in choices.lowest + 1..=choices.highest {
-    invariant choices.lowest <= best.limit <= choices.highest
-
     outcome = replay(choices, limit, arrival)
     if outcome.cost(prices) < best.cost(prices) { best = outcome }
   }

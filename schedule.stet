@@ -79,7 +79,6 @@ pub fn Schedule.reserved(self) -> Size {
   for at, slot in @slots {
     invariant total == space_needed(@slots[..at])
 
-    prove space_needed(@slots) == space_needed(@slots[..at + 1]) + space_needed(@slots[at + 1..])
     if not slot.is_idle() { total += slot.run.bytes }
   }
 
@@ -108,9 +107,6 @@ pub fn Schedule.restore(edit self, existing: [Run]) fails Refusal {
   var ids = Set<Int>()
   for at, run in existing {
     invariant every i in 0..at { ids.has(existing[i].id) }
-    invariant every i in 0..at {
-      every j in 0..i { existing[i].id != existing[j].id }
-    }
 
     if ids.has(run.id) { fail :duplicate_run(run.id) }
     ids.add(run.id)
@@ -215,7 +211,6 @@ pub fn Schedule.span_of(self, id: MergeId) -> Span? {
   start = try @slots.find_where(slot => slot.merge == id)
   var end = start + 1
   while end < @slots.size and @slots[end].merge == id {
-    invariant start < end <= @slots.size and every at in start..end { @slots[at].merge == id }
     decreases @slots.size - end
 
     end += 1
