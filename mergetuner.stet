@@ -142,6 +142,10 @@ pub fn Tuner.start_merge(edit self) -> Merge? {
 // The time is how long the merge took, if that was measured.
 pub fn Tuner.finish_merge(edit self, id: MergeId, output: Run?, time: Elapsed? = none)
     fails Refusal {
+  claim succeeds
+    == ((old @schedule.slots).any(slot => slot.merge == id)
+      and (old @schedule.slots).all(slot => slot.merge == id or slot.run.id != output?.id))
+
   claim if fails { identical(self, old self) }
   claim keeps_other_merges(old @schedule.slots, @schedule.slots, id)
   claim if succeeds and (old @schedule).span_of(id) is some(span) {
@@ -161,6 +165,8 @@ pub fn Tuner.finish_merge(edit self, id: MergeId, output: Run?, time: Elapsed? =
 
 // Reports that a merge was given up, and that its partial output has been deleted.
 pub fn Tuner.cancel_merge(edit self, id: MergeId) fails Refusal {
+  claim succeeds == (old @schedule.slots).any(slot => slot.merge == id)
+  claim if succeeds { @schedule.slots.all(slot => slot.merge != id) }
   claim @runs() == (old self).runs()
   claim if fails { identical(self, old self) }
   claim keeps_other_merges(old @schedule.slots, @schedule.slots, id)
@@ -170,6 +176,7 @@ pub fn Tuner.cancel_merge(edit self, id: MergeId) fails Refusal {
 
 // Reports that a run was dropped without a merge, as when all of its data has expired.
 pub fn Tuner.remove_run(edit self, id: Int) fails Refusal {
+  claim succeeds == (old @schedule.slots).any(slot => slot.run.id == id and slot.merge is none)
   claim if fails { identical(self, old self) }
   claim every at, run in (old self).runs() {
     if succeeds and run.id == id { @runs() == (old self).runs().without(at) }
