@@ -67,6 +67,22 @@ pub type Tuner { options: Options, schedule: Schedule, model: Model }
     every slot in old @schedule.slots { slot.merge is none or @schedule.slots.has(slot) }
   }
 
+  // Limits only change when a new run or a finished merge is reported.
+  claim every pub method except [add_run, finish_merge] { @schedule.limits == old @schedule.limits }
+  claim every method {
+    @schedule.levels == old @schedule.levels and @options == old @options
+  }
+
+  // Even then, none falls below the number of runs in its level.
+  claim every method { @schedule.keeps_room_of(old @schedule.limits) }
+
+  // Whatever merge is due after a call would also have been due if no limit had changed.
+  claim every method {
+    if @schedule.due() is some(due) {
+      @schedule.with_limits(old @schedule.limits).due_in(due.level) == due.span
+    }
+  }
+
 // Makes a tuner for an empty store.
 pub fn Tuner.new(options: Options) -> Tuner {
   claim result.runs().is_empty() and result.spare_bytes() == options.spare_bytes

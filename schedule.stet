@@ -60,9 +60,25 @@ pub type Schedule {
     if slot.merge is some(id) { Int(id) < @merges_started }
   }
 
+  // Nothing else changes a limit, since one that fell could start a rewrite of the whole store.
+  claim every method except [restore, move_limits] { @limits == old @limits }
+  claim every method { @levels == old @levels }
+
+  // A limit never falls below the number of runs in its level.
+  claim every method { @keeps_room_of(old @limits) }
+
 // A merge needs as much space as its inputs hold, since it writes its output before they're freed.
 pub spec fn space_needed(slots: [Slot]) -> Int {
   slots.sum(slot => if slot.merge is none { 0 } else { slot.run.bytes })
+}
+
+pub spec fn Schedule.with_limits(self, limits: [Limit]) -> Schedule { Schedule { ..self, limits } }
+
+// Whether each limit is at least what it was, or else high enough for all the runs in its level.
+pub spec fn Schedule.keeps_room_of(self, before: [Limit]) -> Bool {
+  before.size == @limits.size and every level, limit in @limits {
+    limit >= min(before[level], @levels[level].span(@slots).size())
+  }
 }
 
 pub fn Schedule.new(take levels: List<Level>, limit: Limit, spare: Size) -> Schedule {
