@@ -83,6 +83,12 @@ pub type Tuner { options: Options, schedule: Schedule, model: Model }
     }
   }
 
+  // What has been learned from one kind of report outlasts every other call.
+  claim every method except [observe, add_run, finish_merge] { identical(@model, old @model) }
+  claim every method except [observe] { @model.agrees_on_operations(old @model) }
+  claim every method except [add_run] { @model.agrees_on_flushes(old @model) }
+  claim every method except [finish_merge] { @model.agrees_on_merges(old @model) }
+
 // Makes a tuner for an empty store.
 pub fn Tuner.new(options: Options) -> Tuner {
   claim result.runs().is_empty() and result.spare_bytes() == options.spare_bytes

@@ -83,6 +83,21 @@ test "the forecast shows what the new limits will cost and save" {
   expect tuned.write > now.write and tuned.lookup < now.lookup
 }
 
+test "what's been learned outlasts the reports that teach nothing" {
+  var tuner = Tuner.new(small)
+  _ = tuner.work(Operations { ..scanning, lookups: 10, lookup_time: 9ms }, 0, 19)
+  tuner.add_run(Run { id: 19, bytes: 1000 })
+  learned = tuner.forecast().tuned
+  expect learned != Tuner.open(small, tuner.runs()).forecast().tuned
+
+  tuner.cancel_merge((tuner.start_merge() else panic("no merge was due")).id)
+  tuner.remove_run(19)
+  tuner.set_spare_bytes(2_000_000)
+  tuner.observe(Operations {})
+  expect tuner.forecast().tuned == learned
+  expect tuner.levels().map(level => level.target) == [1, 1]
+}
+
 test "an empty store has a forecast" {
   tuner = Tuner.new(small)
   expect tuner.forecast().now.runs == 0.0 and tuner.forecast().tuned.rewrites == 1.0

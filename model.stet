@@ -52,6 +52,24 @@ pub type Model {
   unmatched_bytes: F64 = 0.0,
 }
 
+// These three say that two models have learned the same from one kind of report.
+pub spec fn Model.agrees_on_operations(self, other: Model) -> Bool {
+  identical(@mix, other.mix)
+    and identical(@lookups, other.lookups)
+    and identical(@scans, other.scans)
+}
+
+pub spec fn Model.agrees_on_flushes(self, other: Model) -> Bool {
+  identical(@flush_bytes, other.flush_bytes)
+    and identical(@bytes_per_write, other.bytes_per_write)
+    and identical(@unmatched_bytes, other.unmatched_bytes)
+}
+
+pub spec fn Model.agrees_on_merges(self, other: Model) -> Bool {
+  identical(@merge_time_per_byte, other.merge_time_per_byte)
+    and identical(@overlap_by_level, other.overlap_by_level)
+}
+
 pub fn Model.new(half_life: HalfLife) -> Model {
   Model {
     mix: MixMeter.new(half_life),
@@ -61,6 +79,10 @@ pub fn Model.new(half_life: HalfLife) -> Model {
 }
 
 pub fn Model.learn_operations(edit self, done: Operations, runs: Size) {
+  // Reads that weren't timed say nothing about what reads cost.
+  claim if done.lookup_time is none { identical(@lookups, old @lookups) }
+  claim if done.scan_time is none { identical(@scans, old @scans) }
+
   @mix.add(done.writes, done.lookups, done.scans)
   @unmatched_writes += F64(done.writes)
   if done.lookup_time is some(time) { @lookups.add(done.lookups, F64(time.micros()), runs) }
@@ -83,6 +105,12 @@ pub fn Model.learn_merge(
   output_bytes: Size,
   time: Elapsed?,
 ) {
+  claim identical(@unmatched_writes, old @unmatched_writes)
+  claim if time is none { identical(@merge_time_per_byte, old @merge_time_per_byte) }
+  claim every other: Int {
+    other == level or identical(@overlap_by_level.get(other), (old @overlap_by_level).get(other))
+  }
+
   sample = overlap_sample(inputs, output_bytes)
   edit overlap = @overlap_by_level.get_or_insert(level, Rate())
   overlap.add(sample.dropped, sample.products, kept_per_report)
