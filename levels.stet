@@ -10,11 +10,24 @@ pub type FlushBytes = Size where it >= 1
 // A level is for runs of at least floor bytes, and fewer than ceiling.
 pub data Level { floor: Size, ceiling: Int } where floor < ceiling
 
+// Whether a run of any size belongs to one of these levels, and to no other.
+pub spec fn covers_every_size(levels: [Level]) -> Bool {
+  levels.size >= 1
+    and levels[0].floor == 0
+    and levels[levels.size - 1].ceiling > largest_size
+    and every at in 1..levels.size { levels[at].floor == levels[at - 1].ceiling }
+}
+
 // Returns enough levels for a run of any size, smallest first.
 pub fn ladder(flush_bytes: FlushBytes, fanout: Fanout) -> List<Level> {
+  claim covers_every_size(result)
+  claim result[0].ceiling == flush_bytes * fanout
+  claim every at in 1..result.size { result[at].ceiling == result[at].floor * fanout }
+
   var levels: List<Level> = [Level { floor: 0, ceiling: flush_bytes * fanout }]
   var floor = flush_bytes * fanout
   while floor <= largest_size {
+    invariant levels.size >= 1 and levels[levels.size - 1].ceiling == floor
     decreases largest_size - floor
 
     levels.push(Level { floor, ceiling: floor * fanout })
@@ -24,10 +37,20 @@ pub fn ladder(flush_bytes: FlushBytes, fanout: Fanout) -> List<Level> {
   levels
 }
 
-// Finds the runs that are in this level. A run that's older than a larger one counts as being in
-// the larger one's level. That keeps each level in one piece, so that a small run is never stranded
-// between two that it can't be merged with.
+// Whether the run at this position is in this level. A run that's older than a larger one counts as
+// being in the larger one's level. That keeps each level in one piece, so that a small run is never
+// stranded between two that it can't be merged with.
+pub spec fn Level.holds(self, slots: [Slot], at: Int) -> Bool {
+  0 <= at
+    and (any newer in at..slots.size { slots[newer].run.bytes >= @floor })
+    and every newer in at..slots.size { slots[newer].run.bytes < @ceiling }
+}
+
+// Finds the runs that are in this level.
 pub fn Level.span(self, slots: [Slot]) -> Span {
+  claim result.end <= slots.size
+  claim every at in 0..slots.size { (result.start <= at < result.end) == @holds(slots, at) }
+
   end = past_newest(slots, @floor)
   Span { start: past_newest(slots[..end], @ceiling), end }
 }

@@ -1,6 +1,6 @@
 // Keeps track of the runs and the unfinished merges, and says which merge is due. The rules that
 // keep a store safe are all here, and hold whichever limits the cost model picks.
-import ./levels { Level }
+import ./levels { Level, covers_every_size }
 import ./runs { MergeId, Run, Slot, Span }
 
 // How many runs a level may hold without a merge coming due.
@@ -38,6 +38,8 @@ pub type Schedule {
   pub readonly spare: Size,
   merges_started: Int,
 } where limits.size == levels.size
+  claim covers_every_size(@levels)
+
   // The merges in progress never need more than the spare space.
   claim space_needed(@slots) <= @spare
 
@@ -82,6 +84,7 @@ pub spec fn Schedule.keeps_room_of(self, before: [Limit]) -> Bool {
 }
 
 pub fn Schedule.new(take levels: List<Level>, limit: Limit, spare: Size) -> Schedule {
+  proved require covers_every_size(levels)
   claim result.slots.is_empty() and result.spare == spare
 
   limits = List.filled(levels.size, limit)
@@ -132,26 +135,51 @@ pub fn Schedule.restore(edit self, existing: [Run]) fails Refusal {
   @limits = @limits.map(limit => max(limit, existing.size))
 }
 
-// Returns the level of the run at this position.
+// Returns the level of the run at this position. Every run has one.
 pub fn Schedule.level_of(self, at: Size) -> Size {
+  claim never panics
   claim result < @levels.size
+  claim if at < @slots.size { @levels[result].holds(@slots, at) }
 
   level = @levels.find_where(level => level.span(@slots).start <= at)
   level else panic("the last level takes runs of any size, so it starts at 0")
 }
 
+pub spec fn Schedule.idle_runs_in(self, level: Size) -> Int {
+  require level < @levels.size
+
+  range_list(0, @slots.size)
+    .count(at => @levels[level].holds(@slots, at) and @slots[at].merge is none)
+}
+
 // Says whether a level has more runs than its limit, apart from those that are being merged.
 pub fn Schedule.is_over_limit(self, level: Size) -> Bool {
   require level < @levels.size
+  claim result == (@idle_runs_in(level) > @limits[level])
 
   span = @levels[level].span(@slots)
+  proof counts_idle_in_span(@levels[level], @slots, span, @slots.size)
   @slots[span.start..span.end].count(slot => slot.is_idle()) > @limits[level]
+}
+
+proof fn counts_idle_in_span(level: Level, slots: [Slot], span: Span, end: Int) {
+  require 0 <= end <= slots.size and span.end <= slots.size
+  require every at in 0..slots.size { (span.start <= at < span.end) == level.holds(slots, at) }
+  claim range_list(0, end).count(at => level.holds(slots, at) and slots[at].merge is none)
+    == slots[min(span.start, end)..min(span.end, end)].count(slot => slot.is_idle())
+
+  if end > 0 { counts_idle_in_span(level, slots, span, end - 1) }
 }
 
 // Returns the runs that a level is due to merge, if there's room to merge any.
 pub fn Schedule.due_in(self, level: Size) -> Span? {
   require level < @levels.size
   claim if result is some(span) { @can_merge(span) }
+
+  // Only a level that's over its limit is merged, and only its own runs are taken.
+  claim if result is some(span) {
+    @is_over_limit(level) and every at in span.start..span.end { @levels[level].holds(@slots, at) }
+  }
 
   // A level that's over its limit only goes without a merge if no two of its runs can be merged.
   spec held = @levels[level].span(@slots)
@@ -212,6 +240,12 @@ pub fn Schedule.start(edit self) -> Merge? {
   id = MergeId(@merges_started)
   runs = @slots[span.start..span.end].map(slot => slot.run)
   @merges_started += 1
+
+  // Only the merge's own runs need any more space.
+  spec others = space_needed(before[..span.start]) + space_needed(before[span.end..])
+  prove space_needed(before[span.start..span.end]) == 0
+  prove space_needed(before) == others
+  prove space_needed(runs.map(run => Slot { run, merge: id })) == runs.sum(run => run.bytes)
   @slots.replace_range(span.start, span.end, runs.map(run => Slot { run, merge: id }))
   Merge { id, level, runs }
 }
