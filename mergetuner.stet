@@ -12,7 +12,7 @@ import ./levels { ladder }
 import ./model { Model }
 import ./planner { Choices, Plan }
 import ./runs { Slot, largest_size }
-import ./schedule { Schedule }
+import ./schedule { Schedule, has_repeated_id }
 import ./workload
 
 pub type Run = runs.Run
@@ -67,6 +67,16 @@ pub type Tuner { options: Options, schedule: Schedule, model: Model }
     every slot in old @schedule.slots { slot.merge is none or @schedule.slots.has(slot) }
   }
 
+  // Only start_merge takes runs for a merge, and it never gives out the same id twice.
+  claim every pub method except [start_merge] {
+    every slot in @schedule.slots { slot.merge is none or (old @schedule.slots).has(slot) }
+  }
+
+  claim every method { @schedule.merges_started >= old @schedule.merges_started }
+
+  // The spare space is always what the store last said that it was.
+  claim every method except [set_spare_bytes] { @spare_bytes() == (old self).spare_bytes() }
+
   // Limits only change when a new run or a finished merge is reported.
   claim every pub method except [add_run, finish_merge] { @schedule.limits == old @schedule.limits }
   claim every method {
@@ -104,6 +114,7 @@ pub fn Tuner.new(options: Options) -> Tuner {
 // Makes a tuner for a store that already has these runs, oldest first. However many there are, and
 // whatever limits they were written under, none is merged until new runs arrive.
 pub fn Tuner.open(options: Options, existing: [Run]) -> Tuner fails Refusal {
+  claim fails == has_repeated_id(existing)
   claim if succeeds {
     result.runs() == existing and result.spare_bytes() == options.spare_bytes
   }
@@ -140,6 +151,11 @@ pub fn Tuner.start_merge(edit self) -> Merge? {
   claim @runs() == (old self).runs()
   claim (result is none) == ((old @schedule).due() is none)
 
+  claim if result is none { identical(self, old self) }
+  claim if result is some(merge) {
+    old @schedule.merges_started <= Int(merge.id) < @schedule.merges_started
+  }
+
   // The runs are adjacent in age.
   claim if result is some(merge) and (old @schedule).due() is some(due) {
     merge.runs.size >= 2 and merge.runs == @runs()[due.span.start..due.span.end]
@@ -169,6 +185,7 @@ pub fn Tuner.finish_merge(edit self, id: MergeId, output: Run?, time: Elapsed? =
       and (old @schedule.slots).all(slot => slot.merge == id or slot.run.id != output?.id))
 
   claim if fails { identical(self, old self) }
+  claim if succeeds { @schedule.slots.all(slot => slot.merge != id) }
   claim keeps_other_merges(old @schedule.slots, @schedule.slots, id)
   claim if succeeds and (old @schedule).span_of(id) is some(span) {
     @runs()
@@ -211,6 +228,7 @@ pub fn Tuner.remove_run(edit self, id: Int) fails Refusal {
 pub fn Tuner.set_spare_bytes(edit self, bytes: Size) fails Refusal {
   claim fails == (bytes < (old self).reserved_bytes())
   claim if fails { identical(self, old self) } else { @spare_bytes() == bytes }
+  claim @runs() == (old self).runs()
 
   @schedule.set_spare(bytes)
 }

@@ -36,7 +36,7 @@ pub type Schedule {
   pub readonly limits: List<Limit>,
   pub readonly slots: List<Slot>,
   pub readonly spare: Size,
-  merges_started: Int,
+  pub readonly merges_started: Int,
 } where limits.size == levels.size
   claim covers_every_size(@levels)
 
@@ -61,6 +61,9 @@ pub type Schedule {
   claim every slot in @slots {
     if slot.merge is some(id) { Int(id) < @merges_started }
   }
+
+  // Merges are numbered in the order that they start, so a late report can't end the wrong one.
+  claim every method except [start] { @merges_started == old @merges_started }
 
   // Nothing else changes a limit, since one that fell could start a rewrite of the whole store.
   claim every method except [restore, move_limits] { @limits == old @limits }
@@ -114,9 +117,16 @@ pub fn Schedule.add(edit self, run: Run) fails Refusal {
   @slots.push(Slot { run })
 }
 
+pub spec fn has_repeated_id(runs: [Run]) -> Bool {
+  any i in 0..runs.size {
+    any j in 0..i { runs[i].id == runs[j].id }
+  }
+}
+
 // Adds the runs that a store already had, and raises the limits enough that none is due a merge.
 pub fn Schedule.restore(edit self, existing: [Run]) fails Refusal {
   require @slots.is_empty()
+  claim fails == has_repeated_id(existing)
   claim @spare == old @spare
   claim if succeeds { @slots == existing.map(run => Slot { run }) }
   claim if succeeds {
@@ -126,6 +136,13 @@ pub fn Schedule.restore(edit self, existing: [Run]) fails Refusal {
   var ids = Set<Int>()
   for at, run in existing {
     invariant every i in 0..at { ids.has(existing[i].id) }
+    invariant every id in ids {
+      any i in 0..at { existing[i].id == id }
+    }
+
+    invariant every i in 0..at {
+      every j in 0..i { existing[i].id != existing[j].id }
+    }
 
     if ids.has(run.id) { fail :duplicate_run(run.id) }
     ids.add(run.id)
@@ -196,9 +213,7 @@ pub fn Schedule.due_in(self, level: Size) -> Span? {
 // The lowest level goes first, since its merges remove the most runs for the bytes that they write.
 pub fn Schedule.due(self) -> Due? {
   claim if result is some(due) { due.level < @levels.size and @due_in(due.level) == due.span }
-  claim if result is none {
-    every level in 0..@levels.size { @due_in(level) is none }
-  }
+  claim every level in 0..(result?.level else @levels.size) { @due_in(level) is none }
 
   for level in 0..@levels.size {
     if @due_in(level) is some(span) { return Due { level, span } }
@@ -222,6 +237,10 @@ pub fn Schedule.start(edit self) -> Merge? {
   claim (result is none) == ((old self).due() is none)
   claim if result is none { identical(self, old self) }
   claim @spare == old @spare
+  claim if result is some(merge) {
+    Int(merge.id) == old @merges_started and @merges_started == old @merges_started + 1
+  }
+
   claim if result is some(merge) and (old self).due() is some(Due { span, .. }) {
     (old self).can_merge(span)
       and merge.runs == before[span.start..span.end].map(slot => slot.run)
