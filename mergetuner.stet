@@ -139,6 +139,7 @@ pub fn Tuner.observe(edit self, done: Operations) {
 pub fn Tuner.add_run(edit self, run: Run) fails Refusal {
   claim fails == (old self).runs().any(other => other.id == run.id)
   claim if fails { identical(self, old self) } else { @runs() == (old self).runs() + [run] }
+  claim if succeeds { @is_retuned() }
 
   @schedule.add(run)
   @model.learn_flush(run.bytes)
@@ -185,7 +186,10 @@ pub fn Tuner.finish_merge(edit self, id: MergeId, output: Run?, time: Elapsed? =
       and (old @schedule.slots).all(slot => slot.merge == id or slot.run.id != output?.id))
 
   claim if fails { identical(self, old self) }
-  claim if succeeds { @schedule.slots.all(slot => slot.merge != id) }
+  claim if succeeds {
+    @schedule.slots.all(slot => slot.merge != id) and @is_retuned()
+  }
+
   claim keeps_other_merges(old @schedule.slots, @schedule.slots, id)
   claim if succeeds and (old @schedule).span_of(id) is some(span) {
     @runs()
@@ -251,6 +255,10 @@ pub fn Tuner.forecast(self) -> Forecast {
 
 // Describes each level, from level 0 up to that of the oldest run.
 pub fn Tuner.levels(self) -> List<LevelStatus> {
+  claim every status in result {
+    @options.lowest_limit <= status.target <= @options.highest_limit
+  }
+
   targets = @plan(@choices()).limits
   List.filled_by(targets.size, at => LevelStatus {
     runs: @schedule.levels[at].span(@schedule.slots).size(),
@@ -276,6 +284,7 @@ pub fn Tuner.reserved_bytes(self) -> Size {
 fn Tuner.retune(edit self) {
   claim @schedule.slots == old @schedule.slots and @schedule.spare == old @schedule.spare
   claim if @schedule.due() is some(due) { (old @schedule).due_in(due.level) == due.span }
+  claim @is_retuned()
 
   @schedule.move_limits(@plan(@choices()).limits)
 }
@@ -299,6 +308,13 @@ fn Tuner.plan(self, choices: [Choices]) -> Plan {
 
   flush_bytes = @model.typical_flush() else F64(@options.flush_bytes)
   planner.plan(choices, flush_bytes.round().to_int_clamped(0, largest_size), @model.prices())
+}
+
+// Whether each limit has reached its target, or has fallen as far as its level's runs let it.
+spec fn Tuner.is_retuned(self) -> Bool {
+  every status in @levels() {
+    status.limit == status.target or status.target < status.limit <= status.runs
+  }
 }
 
 spec fn keeps_other_merges(before: [Slot], after: [Slot], ended: MergeId) -> Bool {
