@@ -43,6 +43,16 @@ test "when scans begin, each level waits for a run of its own size before it's m
   expect tuner.sizes() == [32_000]
 }
 
+test "a store that's waiting for lower limits isn't merged, whatever else it reports" {
+  var tuner = Tuner.new(small)
+  _ = tuner.work(writing, 0, 27)
+  _ = tuner.work(scanning, 27, 1)
+  for id in [0, 25] {
+    each(tuner.observe(scanning), tuner.set_spare_bytes(2_000_000), tuner.remove_run(id))
+    expect tuner.start_merge() is none
+  }
+}
+
 test "when the scans end, the merging eases off at once" {
   var tuner = Tuner.new(small)
   _ = tuner.work(scanning, 0, 16)

@@ -1,6 +1,6 @@
 // Drives the package with a store that holds real values, and has several merges going at once. It
 // checks the rules of NOTES.md from the store's own records, and not from the tuner's.
-import mergetuner { Merge, Operations, Options, Run, Tuner }
+import mergetuner { AllowedLimit, Merge, Operations, Options, Run, Tuner }
 import random
 
 type Key = Int where 0 <= it < 40
@@ -15,7 +15,7 @@ type Step =
   | finish(u8)
   | cancel(u8)
   | set_spare(Spare)
-  | drop_oldest
+  | drop(u8)
   | reopen
 
 // Each key takes one byte.
@@ -23,8 +23,22 @@ data Table { id: Int, values: Map<Int, Int> }
 
 fn Table.run(self) -> Run { Run { id: @id, bytes: @values.size } }
 
+// The limits that the tuner may pick from.
+table Policy | lowest: AllowedLimit | highest: AllowedLimit {
+  tuned      | 1                    | 4
+  fixed      | 3                    | 3
+}
+
+// What the store knows of a level's limit without asking for it. Under a fixed policy, it knows the
+// limit exactly.
+data Bounds { least: Int, most: Int }
+
+const level_count = 3
+
 type Store {
   tuner: Tuner,
+  policy: Policy,
+  bounds: List<Bounds>,
   spare: Size = 30,
   tables: List<Table> = [],
   merges: List<Merge> = [],
@@ -32,11 +46,24 @@ type Store {
   next_id: Int = 0,
 }
 
-fn options(spare_bytes: Size) -> Options {
-  Options { flush_bytes: 2, spare_bytes, fanout: 3, highest_limit: 4, half_life: 10 }
+fn options(policy: Policy, spare_bytes: Size) -> Options {
+  Options {
+    flush_bytes: 2,
+    spare_bytes,
+    fanout: 3,
+    lowest_limit: policy.lowest,
+    highest_limit: policy.highest,
+    half_life: 10,
+  }
 }
 
-fn Store.new() -> Store { Store { tuner: Tuner.new(options(30)) } }
+fn exactly(limit: Int) -> List<Bounds> {
+  List.filled(level_count, Bounds { least: limit, most: limit })
+}
+
+fn Store.new(policy: Policy) -> Store {
+  Store { tuner: Tuner.new(options(policy, 30)), policy, bounds: exactly(policy.highest) }
+}
 
 fn Store.new_table(edit self) -> Table {
   @next_id += 1
@@ -66,6 +93,7 @@ fn Store.flush(edit self, first_key: Int, keys: Int) {
 
   @tuner.add_run(table.run())
   @tables.push(table)
+  @allow_retuning()
 }
 
 fn Store.shift_mix(edit self, done: Operations) {
@@ -88,16 +116,65 @@ fn Store.level_of(self, at: Int) -> Int {
   [6, 18].count(floor => @tables[at..].any(table => table.values.size >= floor))
 }
 
+fn Store.held(self, level: Int) -> List<Int> {
+  List.filled_by(@tables.size, at => at).filter(at => @level_of(at) == level)
+}
+
+fn Store.idle(self, level: Int) -> List<Int> {
+  @held(level).filter(at => not @is_merging(@tables[at].run()))
+}
+
+fn Store.has_room_to_merge(self, level: Int) -> Bool {
+  idle = @idle(level)
+  idle.any(
+    at => idle.has(at + 1)
+      and @tables[at].values.size + @tables[at + 1].values.size <= @spare - @needed()
+  )
+}
+
 fn Store.expect_nothing_to_merge(self) {
   for level, status in @tuner.levels() {
-    held = List.filled_by(@tables.size, at => at).filter(at => @level_of(at) == level)
-    idle = held.filter(at => not @is_merging(@tables[at].run()))
-    expect status.runs == held.size and status.is_blocked == (idle.size > status.limit)
-    for at in idle {
-      if status.is_blocked and idle.has(at + 1) {
-        expect @tables[at].values.size + @tables[at + 1].values.size > @spare - @needed()
-      }
+    expect status.runs == @held(level).size
+    expect status.is_blocked == (@idle(level).size > status.limit)
+    expect not (status.is_blocked and @has_room_to_merge(level))
+  }
+}
+
+// The limits of the levels that are in use may now move, but not to below the runs that they hold.
+fn Store.allow_retuning(edit self) {
+  for level in 0..=@level_of(0) {
+    held = @held(level).size
+    Bounds { least, most } = @bounds[level]
+    @bounds[level] = Bounds {
+      least: max(@policy.lowest, min(least, held)),
+      most: max(@policy.highest, min(most, held)),
     }
+  }
+}
+
+// Rules 4 and 6. Once the tuner has left some runs of a level alone though there was room to merge
+// them, it can't ask for that level to be merged until it has more.
+fn Store.check_next_merge(edit self) {
+  var probe = copy @tuner
+  next = probe.start_merge()
+  if next is some(merge) {
+    start = @position(merge)
+    expect @level_of(start) == merge.level and @level_of(start + merge.runs.size - 1) == merge.level
+    expect @idle(merge.level).size > @bounds[merge.level].least
+  }
+
+  for passed_over in 0..(next?.level else level_count) {
+    if not @has_room_to_merge(passed_over) { continue }
+    idle = @idle(passed_over).size
+    edit bounds = @bounds[passed_over]
+    expect idle <= bounds.most
+    bounds.least = max(bounds.least, idle)
+  }
+}
+
+fn Store.check_reported_limits(self) {
+  for level, status in @tuner.levels() {
+    expect @bounds[level].least <= status.limit <= @bounds[level].most
   }
 }
 
@@ -111,6 +188,7 @@ fn Store.finish(edit self, merge: Merge) {
   is_empty = output.values.is_empty()
   @tuner.finish_merge(merge.id, if is_empty { none } else { output.run() })
   @tables.replace_range(start, start + merge.runs.size, if is_empty { [] } else { [output] })
+  @allow_retuning()
   expect @tuner.finish_merge(merge.id, none) fails :unknown_merge(_)
 }
 
@@ -124,15 +202,17 @@ fn Store.set_spare(edit self, bytes: Size) {
   @spare = bytes
 }
 
-fn Store.drop_oldest(edit self) {
-  oldest = (@tables.first() else return).run()
-  if @is_merging(oldest) {
-    expect @tuner.remove_run(oldest.id) fails :run_is_merging(_)
+fn Store.drop(edit self, pick: u8) {
+  if @tables.is_empty() { return }
+  at = Int(pick) % @tables.size
+  run = @tables[at].run()
+  if @is_merging(run) {
+    expect @tuner.remove_run(run.id) fails :run_is_merging(_)
     return
   }
 
-  @tuner.remove_run(oldest.id)
-  dropped = @tables.remove(0)
+  @tuner.remove_run(run.id)
+  dropped = @tables.remove(at)
   @latest.retain((key, value) => dropped.values.get(key) != value)
 }
 
@@ -149,10 +229,12 @@ fn Store.apply(edit self, step: Step) {
     :finish(pick) => if @take_merge(pick) is some(merge) { @finish(merge) }
     :cancel(pick) => if @take_merge(pick) is some(merge) { @tuner.cancel_merge(merge.id) }
     :set_spare(bytes) => @set_spare(bytes)
-    :drop_oldest => @drop_oldest()
+    :drop(pick) => @drop(pick)
     :reopen => {
       @merges.clear()
-      @tuner = Tuner.open(options(@spare), @tables.map(table => table.run()))
+      @tuner = Tuner.open(options(@policy, @spare), @tables.map(table => table.run()))
+      @bounds = exactly(max(@policy.highest, @tables.size))
+      @allow_retuning()
       expect @tuner.start_merge() is none
     }
   }
@@ -160,18 +242,20 @@ fn Store.apply(edit self, step: Step) {
   expect @tuner.runs() == @tables.map(table => table.run())
   expect @tuner.reserved_bytes() == @needed() and @needed() <= @spare
   expect @latest.all((key, value) => @lookup(key) == value)
+  @check_next_merge()
+  @check_reported_limits()
 }
 
 // Each generated step comes after a flush and a call for a merge, or few lists would reach one.
-test "the rules hold whatever the store reports" (steps: List<Step>) {
-  var store = Store.new()
+test "the rules hold whatever the store reports" (policy: Policy, steps: List<Step>) {
+  var store = Store.new(policy)
   for at, step in steps {
     for each_step in [:flush(at * 7 % 40, 2), :start, step] { store.apply(each_step) }
   }
 }
 
 test "the rules hold through a long life, with merges that overlap in time" {
-  var store = Store.new(), rng = random.new(each(0..4)), most_at_once = 0
+  var store = Store.new(each(Policy.all)), rng = random.new(each(0..4)), most_at_once = 0
   for _ in 0..3000 {
     pick = u8(rng.below(256))
     store.apply(match rng.below(100) {
@@ -182,7 +266,7 @@ test "the rules hold through a long life, with merges that overlap in time" {
       89..=91 => :write_heavily
       92..=94 => :scan_heavily
       95..=97 => :set_spare(rng.below(61))
-      98 => :drop_oldest
+      98 => :drop(pick)
       else => :reopen
     })
 
