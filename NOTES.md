@@ -5,6 +5,7 @@
 - **How much space does a merge need?** It's taken to need as much as its inputs hold, from when it starts until it's finished or canceled.
 - **Should a store that's only being read be merged?** It isn't. Merges have to "naturally come due", which is taken to mean that a run arrives, so a lower limit has no effect until there are more writes.
 - **May a lower limit ever lead to a merge of the whole store?** Yes, but not alone. A run of that level's size has to arrive first, and put the level over its limit.
+- **Is a run that moves down a level an arrival?** It's taken to be. Dropping a large run, or merging it into a small one, moves the older, smaller runs down to the level of their own size. If that puts the level over its limit, it's merged (rule 6), even with no new writes, and even if it's the whole store. To put that off, `remove_run` would have to raise limits.
 
 ## Rules that must always hold
 1. A merge takes two or more runs that are next to each other in age, and its output takes their place, so an old value never hides a newer one.

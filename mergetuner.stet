@@ -112,7 +112,7 @@ pub fn Tuner.new(options: Options) -> Tuner {
 }
 
 // Makes a tuner for a store that already has these runs, oldest first. However many there are, and
-// whatever limits they were written under, none is merged until new runs arrive.
+// whatever limits they were written under, none is merged until its level gains a run.
 pub fn Tuner.open(options: Options, existing: [Run]) -> Tuner fails Refusal {
   claim fails == has_repeated_id(existing)
   claim if succeeds {
@@ -217,7 +217,8 @@ pub fn Tuner.cancel_merge(edit self, id: MergeId) fails Refusal {
   @schedule.cancel(id)
 }
 
-// Reports that a run was dropped without a merge, as when all of its data has expired.
+// Reports that a run was dropped without a merge, as when all of its data has expired. Smaller
+// runs that were in its level only for being older move down, and can put a level over its limit.
 pub fn Tuner.remove_run(edit self, id: Int) fails Refusal {
   claim succeeds == (old @schedule.slots).any(slot => slot.run.id == id and slot.merge is none)
   claim if fails { identical(self, old self) }

@@ -122,6 +122,15 @@ test "reopening a store with lower limits doesn't rewrite it" {
   expect tuner.work(writing, 20, 1).map(merge => merge.runs.size) == [3]
 }
 
+test "dropping a large run moves the older, smaller ones down, where they count as arrivals" {
+  (smaller, merged) = each((7, none), (8, some(8)))
+  sizes: List<Size> = List.filled(smaller, Size(1000)) + [9000]
+  var tuner = Tuner.open(small, List.filled_by(sizes.size, id => Run { id, bytes: sizes[id] }))
+  expect tuner.levels()[0].limit == 7 and tuner.start_merge() is none
+  tuner.remove_run(smaller)
+  expect tuner.levels()[0].limit == 7 and tuner.start_merge()?.runs.size == merged
+}
+
 test "a store can't be opened with the same run twice" {
   run = Run { id: 4, bytes: 1000 }
   expect Tuner.open(small, [run, Run { id: 5, bytes: 1 }, run]) fails :duplicate_run(4)
