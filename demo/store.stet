@@ -3,7 +3,7 @@
 import mergetuner { Merge, Operations, Options, Run, Tuner }
 import random
 
-const writes_per_flush = 50  // Give or take 5.
+const writes_per_flush = 50  // This is what the tuner is told to expect.
 const bytes_per_key = 200
 const merge_micros_per_byte = 0.02
 
@@ -13,17 +13,34 @@ pub const default_options = Options {
   half_life: 1000,
 }
 
-// The reads that come with each flush, and the number of keys that writes are spread over.
-pub data Workload { lookups: Size, scans: Size, keys: Int = 1_000_000_000 }
+// How many writes the flushes really hold.
+pub type Flushes = even | bursty | small
+
+// The bytes that a merge gets through between two flushes.
+pub type Pace = Size where it >= 1
+
+pub data Workload {
+  // The reads that come with each flush.
+  lookups: Size,
+  scans: Size,
+  // The number of keys that writes are spread over.
+  keys: Int = 1_000_000_000,
+  flushes: Flushes = :even,
+  // With none, merges finish at once.
+  merge_pace: Pace? = none,
+}
 
 // The time that a stretch of work took, in microseconds.
 pub data Spent { writes: Int = 0, merging: F64 = 0.0, lookups: F64 = 0.0, scans: F64 = 0.0 }
 
 pub fn Spent.total(self) -> F64 { @merging + @lookups + @scans }
 
+data Running { merge: Merge, flushes_left: Int }
+
 pub type Store {
   pub readonly tuner: Tuner,
   keys_by_run: Map<Int, List<Int>> = Map(),
+  running: List<Running> = [],
   next_id: Int = 0,
   rng: random.Rng = random.new(1),
 }
@@ -33,7 +50,7 @@ pub fn Store.new(options: Options) -> Store { Store { tuner: Tuner.new(options) 
 pub fn Store.work(edit self, workload: Workload, flushes: Int) -> Spent {
   var spent = Spent {}
   for _ in 0..flushes {
-    writes: Size = @rng.between(writes_per_flush - 5, writes_per_flush + 5)
+    writes = @next_flush_size(workload.flushes)
     runs = F64(@keys_by_run.size)
     lookup_time = @jitter(F64(workload.lookups) * (80.0 + 3.0 * runs))
     scan_time = @jitter(F64(workload.scans) * (400.0 + 20.0 * runs))
@@ -47,7 +64,7 @@ pub fn Store.work(edit self, workload: Workload, flushes: Int) -> Spent {
 
     keys = List.filled_by(writes, _ => @rng.below(workload.keys))
     @tuner.add_run(@write_run(keys))
-    while @tuner.start_merge() is some(merge) { spent.merging += @perform(merge) }
+    spent.merging += @advance_merges(workload.merge_pace)
 
     spent.writes += writes
     spent.lookups += lookup_time
@@ -55,6 +72,31 @@ pub fn Store.work(edit self, workload: Workload, flushes: Int) -> Spent {
   }
 
   spent
+}
+
+fn Store.next_flush_size(edit self, flushes: Flushes) -> Size {
+  match flushes {
+    :even => @rng.between(45, 55)
+    :bursty => if @rng.below(10) == 0 { 410 } else { 10 }  // A burst is too large for level 0.
+    :small => @rng.between(4, 6)
+  }
+}
+
+// Starts every merge that's due, and returns the time taken by those that finish before the next
+// flush.
+fn Store.advance_merges(edit self, pace: Pace?) -> F64 {
+  var time = 0.0
+  for edit running in @running { running.flushes_left -= 1 }
+  loop {
+    if @running.find_where(running => running.flushes_left == 0) is some(at) {
+      time += @perform(@running.remove(at).merge)
+      continue
+    }
+
+    merge = @tuner.start_merge() else return time
+    flushes_left = pace.map(bytes => merge.runs.sum(run => run.bytes) / bytes) else 0
+    @running.push(Running { merge, flushes_left })
+  }
 }
 
 // Returns the time that the merge took.
