@@ -297,6 +297,7 @@ fn Tuner.choices(self) -> List<Choices> {
   List.filled_by(@schedule.level_of(0) + 1, at => {
     Choices {
       level: @schedule.levels[at],
+      fanout: @options.fanout,
       overlap: @model.overlap(at),
       lowest: @options.lowest_limit,
       highest: @options.highest_limit,

@@ -2,7 +2,7 @@
 //
 // There's no formula for a level's cost. The planner replays the real choice of merges on imagined
 // runs, so its predictions can't drift from what the schedule does.
-import ./levels { Level }
+import ./levels { Fanout, Level }
 import ./runs { Run, Slot, largest_size, total_bytes }
 import ./schedule { Limit }
 
@@ -23,14 +23,21 @@ pub data Prices {
 }
 
 // What's known of one level, and the limits that it may have.
-pub data Choices { level: Level, overlap: F64, lowest: Limit, highest: Limit }
+pub data Choices { level: Level, fanout: Fanout, overlap: F64, lowest: Limit, highest: Limit }
   where lowest <= highest
 
 // A limit for each level, and the long-run averages that they lead to.
 pub data Plan { limits: List<Limit> = [], rewrites: F64 = 0.0, runs: F64 = 0.0 }
 
 // What one level does under one limit. The first two are for each byte that arrives in it.
-data Outcome { limit: Limit, rewrites: F64, passed_on: F64, runs: F64, output_bytes: Size }
+data Outcome {
+  limit: Limit,
+  rewrites: F64,
+  passed_on: F64,
+  runs: F64,
+  output_bytes: Size,
+  arrivals: Int,
+}
 
 // Picks the limits from level 0 upward. Overwritten data never reaches the higher levels, so they
 // have less to rewrite, and can afford lower limits.
@@ -58,14 +65,18 @@ fn cheapest(choices: Choices, arrival: Size, prices: Prices) -> Outcome {
   var best = replay(choices, choices.lowest, arrival)
   for limit in choices.lowest + 1..=choices.highest {
     outcome = replay(choices, limit, arrival)
-    if outcome.cost(prices) < best.cost(prices) { best = outcome }
+    if outcome.cost(prices, choices.fanout) < best.cost(prices, choices.fanout) { best = outcome }
   }
 
   best
 }
 
-fn Outcome.cost(self, prices: Prices) -> F64 {
-  @rewrites * prices.per_rewrite + @runs * prices.per_run
+// Runs that arrive large can fill a level in twos or threes, which looks cheap, but leaves more
+// merging to the levels above. So a cost is divided by the progress that it buys, which is how many
+// runs are combined into one, on a log scale, up to a level's worth.
+fn Outcome.cost(self, prices: Prices, fanout: Fanout) -> F64 {
+  progress = F64(@arrivals.clamp(2, fanout)).ln()
+  (@rewrites * prices.per_rewrite + @runs * prices.per_run) / progress
 }
 
 // Feeds runs to an empty level until it makes one that's large enough for the next level.
@@ -103,6 +114,7 @@ fn replay(choices: Choices, limit: Limit, arrival: Size) -> Outcome {
     passed_on: F64(output_bytes) / arrived,
     runs: runs_seen / F64(arrivals),
     output_bytes,
+    arrivals,
   }
 }
 

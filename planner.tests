@@ -7,7 +7,7 @@ const only_reads = Prices { per_rewrite: 0.0, per_run: 1.0 }
 fn levels_with(overlaps: [F64]) -> List<Choices> {
   levels = ladder(1000, 8)
   List.filled_by(overlaps.size, at => {
-    Choices { level: levels[at], overlap: overlaps[at], lowest: 1, highest: 8 }
+    Choices { level: levels[at], fanout: 8, overlap: overlaps[at], lowest: 1, highest: 8 }
   })
 }
 
@@ -36,6 +36,10 @@ test "a level that little data reaches gets a lower limit" {
   expect plan(levels_with([1.0 / 4000.0, 0.0]), 1000, prices).limits[1] == 1
 }
 
+test "under writes, runs that would fill a level in twos or threes are still merged in eights" {
+  expect plan(levels_with([0.0, 0.0]), each(2000, 3000, 4000, 7999), only_writes).limits == [7, 7]
+}
+
 test "a flush that's too large for a level costs nothing there" {
   expect plan(levels_with([0.0]), 9000, only_writes) == Plan { limits: [1] }
 }
@@ -54,7 +58,14 @@ test "an output that's larger than its inputs has no overlap" {
 test "a plan is finite for runs of any size" (flush: Size, at: u8, overlap: u8) {
   all_levels = ladder(1, 8)
   level = all_levels[Int(at) % all_levels.size]
-  choices = Choices { level, overlap: F64(overlap) / F64(level.ceiling), lowest: 1, highest: 3 }
+  choices = Choices {
+    level,
+    fanout: 8,
+    overlap: F64(overlap) / F64(level.ceiling),
+    lowest: 1,
+    highest: 3,
+  }
+
   best = plan([choices], flush, only_writes)
   expect 0.0 <= best.rewrites < F64.infinity() and 0.0 <= best.runs < F64.infinity()
 }
@@ -62,6 +73,6 @@ test "a plan is finite for runs of any size" (flush: Size, at: u8, overlap: u8) 
 test "a limit that's far above the fanout doesn't make merging look free" {
   // A store that's opened with many runs has a limit as high as their number.
   (lowest, highest) = each((1, 64), (64, 64), (100_000, 100_000))
-  choices = Choices { level: ladder(1000, 2)[0], overlap: 0.0, lowest, highest }
+  choices = Choices { level: ladder(1000, 2)[0], fanout: 2, overlap: 0.0, lowest, highest }
   expect plan([choices], 1000, only_writes).rewrites == 1.0
 }

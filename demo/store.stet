@@ -14,7 +14,7 @@ pub const default_options = Options {
 }
 
 // How many writes the flushes really hold.
-pub type Flushes = even | bursty | small
+pub type Flushes = even | uneven | bursty | small | large
 
 // The bytes that a merge gets through between two flushes.
 pub type Pace = Size where it >= 1
@@ -77,8 +77,10 @@ pub fn Store.work(edit self, workload: Workload, flushes: Int) -> Spent {
 fn Store.next_flush_size(edit self, flushes: Flushes) -> Size {
   match flushes {
     :even => @rng.between(45, 55)
+    :uneven => @rng.between(1, 99)
     :bursty => if @rng.below(10) == 0 { 410 } else { 10 }  // A burst is too large for level 0.
     :small => @rng.between(4, 6)
+    :large => @rng.between(180, 220)
   }
 }
 

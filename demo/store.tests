@@ -53,11 +53,14 @@ test "the cost of a read now is learned through the noise" {
 // space holds just two runs of level 1, so a limit whose runs are a little larger happens to escape
 // that level's merges altogether. The planner assumes that merges have room, and doesn't see that.
 table Condition  | flushes: Flushes | merge_pace: Pace? | spare_bytes: Size | margin: F64 {
+  uneven_flushes | :uneven          | none              | 1_000_000_000     | 0.15
   bursty_flushes | :bursty          | none              | 1_000_000_000     | 0.15
   small_flushes  | :small           | none              | 1_000_000_000     | 0.15
+  large_flushes  | :large           | none              | 1_000_000_000     | 0.15
   slow_merges    | :even            | 20_000            | 1_000_000_000     | 0.15
   tight_space    | :even            | none              | 1_000_000         | 0.15
   scarce_space   | :even            | none              | 200_000           | 0.35
+  all_at_once    | :uneven          | 20_000            | 1_000_000         | 0.15
 }
 
 fn Condition.options(self) -> Options { Options { ..default_options, spare_bytes: @spare_bytes } }
