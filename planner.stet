@@ -36,7 +36,7 @@ data Outcome {
   passed_on: F64,
   runs: F64,
   output_bytes: Size,
-  arrivals: Int,
+  progress: F64,
 }
 
 // Picks the limits from level 0 upward. Overwritten data never reaches the higher levels, so they
@@ -62,21 +62,30 @@ pub fn plan(levels: [Choices], flush_bytes: Size, prices: Prices) -> Plan {
 fn cheapest(choices: Choices, arrival: Size, prices: Prices) -> Outcome {
   claim choices.lowest <= result.limit <= choices.highest
 
-  var best = replay(choices, choices.lowest, arrival)
+  // The usual run may be too large for this level, but the smaller ones still stop here. Its limit
+  // is picked for the largest run that would.
+  stopping = min(arrival, choices.level.ceiling - 1)
+  var best = replay(choices, choices.lowest, stopping)
   for limit in choices.lowest + 1..=choices.highest {
-    outcome = replay(choices, limit, arrival)
-    if outcome.cost(prices, choices.fanout) < best.cost(prices, choices.fanout) { best = outcome }
+    outcome = replay(choices, limit, stopping)
+    if outcome.cost(prices) < best.cost(prices) { best = outcome }
   }
 
-  best
+  if stopping == arrival { best } else { replay(choices, best.limit, arrival) }
 }
 
 // Runs that arrive large can fill a level in twos or threes, which looks cheap, but leaves more
-// merging to the levels above. So a cost is divided by the progress that it buys, which is how many
-// runs are combined into one, on a log scale, up to a level's worth.
-fn Outcome.cost(self, prices: Prices, fanout: Fanout) -> F64 {
-  progress = F64(@arrivals.clamp(2, fanout)).ln()
-  (@rewrites * prices.per_rewrite + @runs * prices.per_run) / progress
+// merging to the levels above. So a cost is divided by the progress that it buys.
+fn Outcome.cost(self, prices: Prices) -> F64 {
+  (@rewrites * prices.per_rewrite + @runs * prices.per_run) / @progress
+}
+
+// Progress is how many runs a level combines into one for the next, on a log scale. It counts up to
+// the fanout, or further if the limits allow, since a run that's large enough skips a level. Where
+// overwrites keep a level from filling up, no limit makes more progress than another.
+fn progress(choices: Choices, arrivals: Int, is_filled: Bool) -> F64 {
+  most = max(choices.fanout, choices.highest)
+  F64(if is_filled { arrivals.clamp(2, most) } else { most }).ln()
 }
 
 // Feeds runs to an empty level until it makes one that's large enough for the next level.
@@ -89,7 +98,7 @@ fn replay(choices: Choices, limit: Limit, arrival: Size) -> Outcome {
 
   // Any level is full with this many runs, so higher limits all rewrite each byte once.
   most_runs = min(limit, most_arrivals_per_fill)
-  var slots = List<Slot>(), arrivals = 0, rewritten = 0.0, runs_seen = 0.0
+  var slots = List<Slot>(), arrivals = 0, rewritten = 0.0, runs_seen = 0.0, is_filled = false
   for _ in 0..replayed_fills * max(level.ceiling / bytes, most_runs + 1) {
     runs_seen += F64(slots.size)
     arrivals += 1
@@ -101,7 +110,8 @@ fn replay(choices: Choices, limit: Limit, arrival: Size) -> Outcome {
       slots.replace_range(span.start, span.end, [output])
     }
 
-    if slots.any(slot => slot.run.bytes >= level.ceiling) { break }
+    is_filled = slots.any(slot => slot.run.bytes >= level.ceiling)
+    if is_filled { break }
   }
 
   // A level that never filled up is counted as if it now passed on what it holds. Its overlap is
@@ -114,7 +124,7 @@ fn replay(choices: Choices, limit: Limit, arrival: Size) -> Outcome {
     passed_on: F64(output_bytes) / arrived,
     runs: runs_seen / F64(arrivals),
     output_bytes,
-    arrivals,
+    progress: progress(choices, arrivals, is_filled),
   }
 }
 

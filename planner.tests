@@ -40,8 +40,20 @@ test "under writes, runs that would fill a level in twos or threes are still mer
   expect plan(levels_with([0.0, 0.0]), each(2000, 3000, 4000, 7999), only_writes).limits == [7, 7]
 }
 
-test "a flush that's too large for a level costs nothing there" {
-  expect plan(levels_with([0.0]), 9000, only_writes) == Plan { limits: [1] }
+test "a flush that's too large for a level costs nothing there, and its limit suits the others" {
+  expect plan(levels_with([0.0]), 9000, only_writes) == Plan { limits: [7] }
+  expect plan(levels_with([0.0]), 9000, only_reads) == Plan { limits: [1] }
+}
+
+test "under writes, a limit goes above the fanout if it's allowed to" {
+  choices = Choices { level: ladder(1000, 2)[0], fanout: 2, overlap: 0.0, lowest: 1, highest: 8 }
+  expect plan([choices], 1000, only_writes).limits == [7]
+}
+
+test "a level that never fills up gains nothing from being allowed higher limits" {
+  level = ladder(1000, 2)[0]
+  choices = Choices { level, fanout: 2, overlap: 1.0 / 1500.0, lowest: 1, highest: each(8, 64) }
+  expect plan([choices], 1000, Prices { per_rewrite: 1.0, per_run: 0.3 }).limits == [4]
 }
 
 test "the overlap of a merge of two runs predicts that merge" {

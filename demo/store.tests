@@ -142,3 +142,11 @@ test "slow merges overlap, and tight space blocks a level" {
   _ = tight.work(Condition.tight_space.workload(0, 0), measured)
   expect tight.tuner.levels().map(level => level.is_blocked) == [false, false, true]
 }
+
+test "the tuner is within 25% of the best fixed limit at other fanouts" {
+  set_time_limit(120s)
+  options = Options { ..default_options, fanout: each(2, 4, 16) }
+  (lookups, scans) = each((0, 0), (40, 0), (10, 60))
+  workload = Workload { lookups, scans, flushes: each(:even, :uneven, :large) }
+  expect against_best_fixed_limit(options, workload) <= 1.25
+}
