@@ -51,6 +51,12 @@ test "a merge neither takes nor jumps over a run that's being merged" {
   expect first_level.choose(slots[1..4], 99) is none
 }
 
+test "runs that are being merged don't make a level full" {
+  var slots = idle([30, 30, 21, 10, 10])
+  for edit slot in slots[..2] { slot.merge = MergeId(0) }
+  expect first_level.choose(slots, 99) == Span { start: 3, end: 5 }
+}
+
 test "a level of the largest runs doesn't overflow" {
   expect chosen(List.filled(300, Size(largest_size)), largest_size) is none
   expect chosen(List.filled(300, Size(largest_size)) + [1, 1], largest_size) == (300, 302)

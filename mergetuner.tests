@@ -82,6 +82,49 @@ test "a level says when there's no room to merge it" {
   expect not tuner.levels()[0].is_blocked and tuner.start_merge() is not none
 }
 
+test "a level is blocked even while another has a merge to start" {
+  var tuner = Tuner.new(Options { ..small, spare_bytes: 2000, highest_limit: 1 })
+  for id, bytes in [8000, 8000, 1000, 1000] { tuner.add_run(Run { id, bytes }) }
+  expect tuner.levels().map(level => level.is_blocked) == [false, true]
+}
+
+test "a run is in the level that its size and the fanout give it" {
+  fanout: Fanout = each(2, 8, 64)
+  (bytes, level) = each((1000 * fanout - 1, 0), (1000 * fanout, 1), (1000 * fanout * fanout, 2))
+  expect Tuner.open(Options { ..small, fanout }, [Run { id: 0, bytes }]).levels().size == level + 1
+}
+
+test "under writes, large flushes are collected up to the highest limit" {
+  var tuner = Tuner.new(Options { ..small, highest_limit: 3 })
+  tuner.add_run(Run { id: 0, bytes: 4000 })
+  expect tuner.levels()[0].target == 3
+}
+
+test "the mix is measured with the half-life that was asked for" {
+  half_life: HalfLife = each(10, 1_000_000)
+  var tuner = Tuner.new(Options { ..small, half_life })
+  tuner.observe(Operations { writes: 100 * half_life })
+  tuner.observe(Operations { scans: half_life })
+  expect (tuner.forecast().mix.scans - 0.5).abs() < 0.000_001
+}
+
+test "a merge shows how much its own level overwrites, unless it leaves nothing" {
+  var tuner = Tuner.new(Options { ..small, highest_limit: 1 })
+  for id in 0..3 { tuner.add_run(Run { id, bytes: 8192 }) }
+  merge = tuner.start_merge() else panic("no merge was due")
+  for id in 3..5 { tuner.add_run(Run { id, bytes: 8192 }) }
+  emptied = tuner.start_merge() else panic("no merge was due")
+  tuner.finish_merge(merge.id, Run { id: 0, bytes: 8192 })
+  tuner.finish_merge(emptied.id, none)
+  expect tuner.choices().map(level => level.overlap) == [0.0, 1.0 / 8192.0]
+}
+
+test "reads still pay for the runs that are being merged" {
+  var tuner = Tuner.new(Options { ..small, highest_limit: 1 })
+  for id in 0..2 { tuner.add_run(Run { id, bytes: 1000 }) }
+  expect tuner.start_merge() is not none and tuner.forecast().now.runs == 2.0
+}
+
 test "the forecast shows what the new limits will cost and save" {
   var tuner = Tuner.new(small)
   _ = tuner.work(writing, 0, 27)

@@ -53,7 +53,10 @@ test "under writes, a limit goes above the fanout if it's allowed to" {
 test "a level that never fills up gains nothing from being allowed higher limits" {
   level = ladder(1000, 2)[0]
   choices = Choices { level, fanout: 2, overlap: 1.0 / 1500.0, lowest: 1, highest: each(8, 64) }
-  expect plan([choices], 1000, Prices { per_rewrite: 1.0, per_run: 0.3 }).limits == [4]
+  limits = [0.3, 1.0, 3.0].map(
+    per_run => plan([choices], 1000, Prices { per_rewrite: 1.0, per_run }).limits[0]
+  )
+  expect limits == [4, 2, 1]
 }
 
 test "the overlap of a merge of two runs predicts that merge" {

@@ -50,6 +50,26 @@ test "the cost of a run is remembered while the runs don't change" {
   expect is_about(meter.cost().fixed, 90.0) and is_about(meter.cost().per_run, 7.0)
 }
 
+test "one slow read doesn't outweigh hundreds" {
+  var meter = ReadMeter.new(guess, 1000)
+  cost = ReadCost { fixed: 500.0, per_run: 7.0 }
+  meter.time_reads(cost, [3, 4, 5, 2, 3])
+  meter.add(1, cost.with_runs(4.0) + 100.0, 4)
+  meter.time_reads(cost, [3, 4])
+
+  // It's compared with both of its neighbors, so its 100 us has a weight of 2 in about 570.
+  expect 7.3 < meter.cost().per_run < 7.4
+}
+
+test "the cost of a run is the same however the reads are split into reports" {
+  var meter = ReadMeter.new(guess, 1000)
+  for runs in [3, 4, 5, 2] {
+    for noise in [-40.0, 10.0, 30.0] { meter.add(10, 5000.0 + F64(runs) * (70.0 + noise), runs) }
+  }
+
+  expect is_about(meter.cost().per_run, 7.0)
+}
+
 test "a new cost for each run replaces the old one" {
   var meter = ReadMeter.new(guess, 1000)
   run_counts: List<Size> = [2, 3, 4]
