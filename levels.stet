@@ -18,11 +18,16 @@ pub spec fn covers_every_size(levels: [Level]) -> Bool {
     and every at in 1..levels.size { levels[at].floor == levels[at - 1].ceiling }
 }
 
+// Whether level 0 ends at a fanout of flushes, and each other level at a fanout of its own floor.
+pub spec fn divides_by(levels: [Level], flush_bytes: Int, fanout: Int) -> Bool {
+  every at, level in levels {
+    level.ceiling == fanout * if at == 0 { flush_bytes } else { level.floor }
+  }
+}
+
 // Returns enough levels for a run of any size, smallest first.
 pub fn ladder(flush_bytes: FlushBytes, fanout: Fanout) -> List<Level> {
-  claim covers_every_size(result)
-  claim result[0].ceiling == flush_bytes * fanout
-  claim every at in 1..result.size { result[at].ceiling == result[at].floor * fanout }
+  claim covers_every_size(result) and divides_by(result, flush_bytes, fanout)
 
   var levels: List<Level> = [Level { floor: 0, ceiling: flush_bytes * fanout }]
   var floor = flush_bytes * fanout

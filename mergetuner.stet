@@ -8,7 +8,7 @@ pub module
 
 must only panic explicitly
 
-import ./levels { ladder }
+import ./levels { divides_by, ladder }
 import ./model { Model }
 import ./planner { Choices, Plan }
 import ./runs { Slot, largest_size }
@@ -62,6 +62,9 @@ pub data LevelStatus {
 }
 
 pub type Tuner { options: Options, schedule: Schedule, model: Model }
+  // Levels are divided by the sizes that the options give.
+  claim divides_by(@schedule.levels, @options.flush_bytes, @options.fanout)
+
   // A merge keeps its runs until it's finished or canceled.
   claim every pub method except [finish_merge, cancel_merge] {
     every slot in old @schedule.slots { slot.merge is none or @schedule.slots.has(slot) }
