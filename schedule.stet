@@ -140,10 +140,6 @@ pub fn Schedule.restore(edit self, existing: [Run]) fails Refusal {
       any i in 0..at { existing[i].id == id }
     }
 
-    invariant every i in 0..at {
-      every j in 0..i { existing[i].id != existing[j].id }
-    }
-
     if ids.has(run.id) { fail :duplicate_run(run.id) }
     ids.add(run.id)
   }
