@@ -24,6 +24,7 @@
 - A merge's output may reuse the id of one of its inputs, and is accepted even if it's larger than they were. A merge's id is never reused by that tuner, so a second report of it is refused.
 - A run that's being merged can't be removed.
 - Until operations are reported, the store is taken to be only written to.
+- Under writes, a level collects about as many runs as `highest_limit` allows, even if fewer would fill it. So a merge's output may skip a level.
 - An opened store's limits start as high as the runs that each level holds, even above `highest_limit`.
 - What the tuner has learned isn't saved, and is learned again after `open`.
 - The `tuned` forecast assumes that merges have room and keep up. While the store is growing, the cost of a write includes merges that are still to come.

@@ -49,7 +49,7 @@ fn main() {
 | `half_life` | 1,000,000 | The operations after which an earlier one counts half as much. |
 
 ## How it decides
-A run's size gives its level, and a merge comes due when a level has more runs than its limit. Each level's *target* is the limit with the lowest predicted cost for the recent mix. A limit rises to its target when the next run or finished merge is reported, but it never falls below the number of runs that the level holds. So it only comes down through merges that new runs bring on.
+A run's size gives its level, and a merge comes due when a level has more runs than its limit. Each level's *target* is the limit with the lowest predicted cost for the recent mix, allowing for the merging that it leaves to the levels above. A limit rises to its target when the next run or finished merge is reported, but it never falls below the number of runs that the level holds. So it only comes down through merges that new runs bring on.
 
 The model learns the time that each run adds to a lookup and to a scan, the speed of merges, the bytes in a write, and how much each level loses to overwrites. Until it has a measurement, it uses a guess for a solid-state disk.
 
@@ -65,16 +65,32 @@ demo/store.stet is a toy store to start from, and demo/main.stet takes it throug
 With the default options and six levels, `add_run` and `finish_merge` took about 15 µs, and `observe` about 30 ns. At the largest fanout and limit, the first two took up to a few milliseconds.
 
 ## What's proved
+These hold for any options and any reports. The tuner can't see your store, so they're about the runs and sizes that you've told it of.
+
 - A merge takes two or more runs that are adjacent in age, and its output takes their place.
-- A merge only takes runs that are in no other merge, and keeps them until it's finished or canceled.
-- The inputs of the merges in progress never add up to more than the spare space.
-- A change of limits never makes a merge due, or adds a run to one that was due. Reporting operations doesn't change the next merge, and a store that has just been opened has none due.
-- Adding, removing and merging runs changes no other run. No two runs share an id, and a refused report changes nothing.
-- If a level is over its limit, and two of its adjacent runs are free and fit in the space that's left, there's a merge to start. Which level a run is in, and the count against the limit, are only tested.
+- A merge only takes runs that are in no other merge, and keeps them until it's finished or canceled. A tuner never gives two merges the same id.
+- The inputs of the merges in progress never add up to more than the spare space, which only `set_spare_bytes` changes. That a merge needs no more than its inputs hold is assumed.
+- Adding, removing and merging runs changes no other run, and no two runs share an id. A report is refused exactly when it repeats a run's id, names an unknown run or merge, removes a run that's being merged, or cuts the spare space below what's in use. A refused report changes nothing.
+- Each run is in the level of the largest among itself and the newer runs. A merge only starts in a level that has more free runs than its limit, and only takes that level's runs. If a level is over its limit, and two of its adjacent runs are free and fit in the space that's left, there's a merge to start.
+- Limits only change in `add_run` and `finish_merge`, and never fall below the number of runs in their level. A merge that's due after any call would also have been due had that call changed no limit. Reporting operations doesn't change the next merge, and a store that has just been opened has none due. This is about one call: a lower limit does bring on a merge once its level gains a run, from a flush, a merge or the removal of a newer, larger run.
+- After `add_run` or `finish_merge`, each limit in `levels()` is at its target, or is above it and no higher than its level's number of runs. Targets are within `lowest_limit` and `highest_limit`. Whether they're good targets is only tested.
+- What's been learned from operations only changes in `observe`, from flushes in `add_run`, and from merges in `finish_merge`. What each of those learns is only tested.
 
 ## What's only tested
-- The rules above, end to end, against a store of real values with several merges going at once.
-- The choice of limits. On the toy store, its avoidable cost is within 15% of the best fixed limit's for each of six steady workloads, and it beats every fixed limit on the demo's.
-- The forecasts. On a toy store of steady size, they're within 5% for reads and 20% for writes. Nothing has been measured on a real disk.
+- The rules above about runs, space and limits, end to end, against a store of real values with several merges going at once. It works out from its own records how low and how high each limit can be, and checks the next merge against that after every report.
+- Which of a level's runs a merge takes, beyond the rules above, and the reason that a refusal gives.
+- The choice of limits. On the toy store, more reads mean fewer runs and more writes mean less rewriting, and the tuner beats every fixed limit on the demo's workload. For steady workloads of writes, lookups and scans, its avoidable cost is this close to that of the best fixed limit from 1 to 8:
 
-The ranges of options, sizes and times are checked at run time, where you build the values.
+  | Conditions | Within |
+  |-|-|
+  | Even flushes of the configured size, ample space, and merges that finish at once | 15% |
+  | Flushes that are uneven, come in bursts, or are a tenth or four times the configured size | 15% |
+  | Merges that last for many flushes, or too little space to merge level 2, or both of those with uneven flushes | 15% |
+  | A fanout of 2, 4 or 16, with even, uneven or large flushes | 25% |
+  | Space for just two runs of level 1 | 35% |
+
+  The planner assumes that merges have room and keep up, and plans for the mean flush. Other combinations can be further off: bursts at a fanout of 2 or 3 were up to 40% over.
+- The forecasts. On a toy store of steady size, with even flushes, ample space and merges that finish at once, they're within 5% for reads and 20% for writes. Nothing has been measured on a real disk.
+
+## What's checked at run time
+The ranges of options, sizes and times, where you build the values.
