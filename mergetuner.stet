@@ -12,7 +12,7 @@ import ./levels { divides_by, ladder }
 import ./model { Model }
 import ./planner { Choices, Plan }
 import ./runs { Slot, largest_size }
-import ./schedule { Schedule, has_repeated_id }
+import ./schedule { Schedule, has_repeated_id, space_needed }
 import ./workload
 
 pub type Run = runs.Run
@@ -259,8 +259,11 @@ pub fn Tuner.forecast(self) -> Forecast {
 
 // Describes each level, from level 0 up to that of the oldest run.
 pub fn Tuner.levels(self) -> List<LevelStatus> {
-  claim every status in result {
-    @options.lowest_limit <= status.target <= @options.highest_limit
+  claim result.size == @schedule.level_of(0) + 1
+  claim every at, status in result {
+    status.limit == @schedule.limits[at]
+      and status.runs == @schedule.levels[at].span(@schedule.slots).size()
+      and @options.lowest_limit <= status.target <= @options.highest_limit
   }
 
   targets = @plan(@choices()).limits
@@ -279,7 +282,7 @@ pub fn Tuner.spare_bytes(self) -> Size { @schedule.spare }
 
 // Returns the space that the merges in progress need.
 pub fn Tuner.reserved_bytes(self) -> Size {
-  claim result <= @spare_bytes()
+  claim result == space_needed(@schedule.slots) and result <= @spare_bytes()
 
   @schedule.reserved()
 }
