@@ -150,3 +150,11 @@ test "the tuner is within 25% of the best fixed limit at other fanouts" {
   workload = Workload { lookups, scans, flushes: each(:even, :uneven, :large) }
   expect against_best_fixed_limit(options, workload) <= 1.25
 }
+
+test "a limit comes down even if every write goes to a few hot keys" {
+  var store = Store.new(default_options)
+  _ = store.work(Workload { lookups: 0, scans: 0 }, each(1..8))
+  _ = store.work(Workload { lookups: 0, scans: 0, keys: 10 }, 20)
+  _ = store.work(Workload { lookups: 0, scans: 1000, keys: 10 }, 20)
+  expect store.tuner.levels().map(level => (level.runs, level.limit, level.target)) == [(1, 1, 1)]
+}
