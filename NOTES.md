@@ -19,7 +19,8 @@
 ## Other rules
 - Level 0 is for runs of less than `flush_bytes` × `fanout`. A run that's older than a larger one is in the larger one's level.
 - Runs that are being merged don't count against their level's limit.
-- A merge starts from its level's two newest free runs that fit. It takes each older one that it would at least double, or all that fit if the level has enough data to make a run for the next.
+- A merge starts from its level's two newest free runs that fit. It takes older ones until the level would be down to its target, and then each one that it would at least double, or all that fit if the level has enough data to make a run for the next.
+- A target that changes while its level is over its limit doesn't affect the merges that are already due.
 - When several levels are due, the lowest goes first. A level with no room for any merge is passed over.
 - A merge's output may reuse the id of one of its inputs, and is accepted even if it's larger than they were. A merge's id is never reused by that tuner, so a second report of it is refused.
 - A run that's being merged can't be removed.

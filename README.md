@@ -49,7 +49,7 @@ fn main() {
 | `half_life` | 1,000,000 | The operations after which an earlier one counts half as much. |
 
 ## How it decides
-A run's size gives its level, and a merge comes due when a level has more runs than its limit. Each level's *target* is the limit with the lowest predicted cost for the recent mix, allowing for the merging that it leaves to the levels above. A limit rises to its target when the next run or finished merge is reported, but it never falls below the number of runs that the level holds. So it only comes down through merges that new runs bring on.
+A run's size gives its level, and a merge comes due when a level has more runs than its limit. Each level's *target* is the limit with the lowest predicted cost for the recent mix, allowing for the merging that it leaves to the levels above. A limit rises to its target when the next run or finished merge is reported, but it never falls below the number of runs that the level holds. So it only comes down through merges that new runs bring on, and each of those takes enough runs to reach the target, if they're free and fit.
 
 The model learns the time that each run adds to a lookup and to a scan, the speed of merges, the bytes in a write, and how much each level loses to overwrites. Until it has a measurement, it uses a guess for a solid-state disk.
 
@@ -58,9 +58,9 @@ demo/store.stet is a toy store to start from, and demo/main.stet takes it throug
     phase       limit 1  limit 7    tuned   targets, from level 0
     loading      2.53 s   0.59 s   0.51 s   [8, 7, 7, 7]
     serving      6.83 s   5.29 s   5.16 s   [4, 4, 3, 4]
-    reporting   32.88 s  42.39 s  33.50 s   [1, 1, 1, 1]
-    reloading    4.35 s   0.85 s   0.81 s   [7, 7, 7, 7]
-    total       46.59 s  49.12 s  39.98 s
+    reporting   32.88 s  42.39 s  33.47 s   [1, 1, 1, 1]
+    reloading    4.35 s   0.85 s   0.82 s   [7, 7, 7, 7]
+    total       46.59 s  49.12 s  39.96 s
 
 With the default options and six levels, `add_run` and `finish_merge` took about 15 µs, and `observe` about 30 ns. At the largest fanout and limit, the first two took up to a few milliseconds.
 

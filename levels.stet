@@ -67,16 +67,21 @@ fn past_newest(slots: [Slot], bytes: Int) -> Size {
   if slots.find_last_where(slot => slot.run.bytes >= bytes) is some(at) { at + 1 } else { 0 }
 }
 
-// Chooses what to merge, given just this level's runs and the bytes that the merge may use. The
-// choice doesn't depend on the level's limit, which only decides when it's time for a merge.
+// Chooses what to merge, given just this level's runs and the bytes that the merge may use.
 //
-// It starts from the two newest runs that fit. An older run is worth rewriting only if that at
-// least doubles it, or if the level has enough data to make a run for the next one.
-pub fn Level.choose(self, slots: [Slot], room: Size) -> Span? {
+// It starts from the two newest runs that fit, and takes older ones until it has as many as are
+// wanted. After that, an older run is worth rewriting only if that at least doubles it, or if the
+// level has enough data to make a run for the next one.
+pub fn Level.choose(self, slots: [Slot], room: Size, wanted: Int = 2) -> Span? {
   claim if result is some(span) {
     span.start + 2 <= span.end <= slots.size
       and (every at in span.start..span.end { slots[at].is_idle() })
       and slots[span.start..span.end].sum(slot => slot.run.bytes) <= room
+  }
+
+  claim if result is some(span) and span.size() < wanted and span.start > 0 {
+    not slots[span.start - 1].is_idle()
+      or slots[span.start - 1..span.end].sum(slot => slot.run.bytes) > room
   }
 
   claim if result is none {
@@ -92,7 +97,7 @@ pub fn Level.choose(self, slots: [Slot], room: Size) -> Span? {
 
     older = slots[start - 1]
     if not older.is_idle() or older.run.bytes > room - taken { break }
-    if older.run.bytes > taken and not is_full { break }
+    if newest + 1 - start >= wanted and older.run.bytes > taken and not is_full { break }
     start -= 1
     taken += older.run.bytes
   }

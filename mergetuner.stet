@@ -246,7 +246,7 @@ pub fn Tuner.forecast(self) -> Forecast {
   var choices = @choices()
   tuned = @plan(choices)
   for at in 0..choices.size {
-    limit = @schedule.limits[at]
+    limit = @schedule.limits[at].in_force
     choices[at] = Choices { ..choices[at], lowest: limit, highest: limit }
   }
 
@@ -261,7 +261,7 @@ pub fn Tuner.forecast(self) -> Forecast {
 pub fn Tuner.levels(self) -> List<LevelStatus> {
   claim result.size == @schedule.level_of(0) + 1
   claim every at, status in result {
-    status.limit == @schedule.limits[at]
+    status.limit == @schedule.limits[at].in_force
       and status.runs == @schedule.levels[at].span(@schedule.slots).size()
       and @options.lowest_limit <= status.target <= @options.highest_limit
   }
@@ -269,7 +269,7 @@ pub fn Tuner.levels(self) -> List<LevelStatus> {
   targets = @plan(@choices()).limits
   List.filled_by(targets.size, at => LevelStatus {
     runs: @schedule.levels[at].span(@schedule.slots).size(),
-    limit: @schedule.limits[at],
+    limit: @schedule.limits[at].in_force,
     target: targets[at],
     is_blocked: @schedule.is_over_limit(at) and @schedule.due_in(at) is none,
   })

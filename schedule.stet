@@ -6,6 +6,10 @@ import ./runs { MergeId, Run, Slot, Span }
 // How many runs a level may hold without a merge coming due.
 pub type Limit = Size where it >= 1
 
+// A level's limit decides when a merge is due, and its goal is how few runs that merge should
+// leave. Without a goal, a level whose newest run never grows would keep its older runs for ever.
+pub data LevelLimit { in_force: Limit, goal: Limit }
+
 // A merge to perform. Its runs are adjacent in age, and are listed oldest first.
 pub data Merge { id: MergeId, level: Size, runs: List<Run> }
 
@@ -33,7 +37,7 @@ pub data Due { level: Size, span: Span }
 
 pub type Schedule {
   pub readonly levels: List<Level>,
-  pub readonly limits: List<Limit>,
+  pub readonly limits: List<LevelLimit>,
   pub readonly slots: List<Slot>,
   pub readonly spare: Size,
   pub readonly merges_started: Int,
@@ -77,12 +81,14 @@ pub spec fn space_needed(slots: [Slot]) -> Int {
   slots.sum(slot => if slot.merge is none { 0 } else { slot.run.bytes })
 }
 
-pub spec fn Schedule.with_limits(self, limits: [Limit]) -> Schedule { Schedule { ..self, limits } }
+pub spec fn Schedule.with_limits(self, limits: [LevelLimit]) -> Schedule {
+  Schedule { ..self, limits }
+}
 
 // Whether each limit is at least what it was, or else high enough for all the runs in its level.
-pub spec fn Schedule.keeps_room_of(self, before: [Limit]) -> Bool {
+pub spec fn Schedule.keeps_room_of(self, before: [LevelLimit]) -> Bool {
   before.size == @limits.size and every level, limit in @limits {
-    limit >= min(before[level], @levels[level].span(@slots).size())
+    limit.in_force >= min(before[level].in_force, @levels[level].span(@slots).size())
   }
 }
 
@@ -90,7 +96,7 @@ pub fn Schedule.new(take levels: List<Level>, limit: Limit, spare: Size) -> Sche
   proved require covers_every_size(levels)
   claim result.slots.is_empty() and result.spare == spare
 
-  limits = List.filled(levels.size, limit)
+  limits = List.filled(levels.size, LevelLimit { in_force: limit, goal: limit })
   Schedule { levels, limits, slots: [], spare, merges_started: 0 }
 }
 
@@ -145,7 +151,8 @@ pub fn Schedule.restore(edit self, existing: [Run]) fails Refusal {
   }
 
   @slots = existing.map(run => Slot { run })
-  @limits = @limits.map(limit => max(limit, existing.size))
+  @limits =
+    @limits.map(limit => LevelLimit { ..limit, in_force: max(limit.in_force, existing.size) })
 }
 
 // Returns the level of the run at this position. Every run has one.
@@ -168,11 +175,18 @@ pub spec fn Schedule.idle_runs_in(self, level: Size) -> Int {
 // Says whether a level has more runs than its limit, apart from those that are being merged.
 pub fn Schedule.is_over_limit(self, level: Size) -> Bool {
   require level < @levels.size
-  claim result == (@idle_runs_in(level) > @limits[level])
+  claim result == (@idle_runs_in(level) > @limits[level].in_force)
+
+  @count_idle(level) > @limits[level].in_force
+}
+
+fn Schedule.count_idle(self, level: Size) -> Size {
+  require level < @levels.size
+  claim result == @idle_runs_in(level)
 
   span = @levels[level].span(@slots)
   proof counts_idle_in_span(@levels[level], @slots, span, @slots.size)
-  @slots[span.start..span.end].count(slot => slot.is_idle()) > @limits[level]
+  @slots[span.start..span.end].count(slot => slot.is_idle())
 }
 
 proof fn counts_idle_in_span(level: Level, slots: [Slot], span: Span, end: Int) {
@@ -200,9 +214,16 @@ pub fn Schedule.due_in(self, level: Size) -> Span? {
     every at in held.start..held.end - 1 { not @can_merge(Span { start: at, end: at + 2 }) }
   }
 
+  // A merge only leaves its level above its goal if it can't take the next older run as well.
+  claim if result is some(span) and span.start > held.start {
+    @idle_runs_in(level) - span.size() + 1 <= @limits[level].goal
+      or not @can_merge(Span { start: span.start - 1, end: span.end })
+  }
+
   if not @is_over_limit(level) { return none }
   span = @levels[level].span(@slots)
-  chosen = try @levels[level].choose(@slots[span.start..span.end], @spare - @reserved())
+  wanted = @count_idle(level) - @limits[level].goal + 1
+  chosen = try @levels[level].choose(@slots[span.start..span.end], @spare - @reserved(), wanted)
   Span { start: span.start + chosen.start, end: span.start + chosen.end }
 }
 
@@ -361,13 +382,24 @@ pub fn Schedule.move_limits(edit self, targets: [Limit]) {
 
   // A limit reaches its target, or else stops on the way there, where its level has no room left.
   claim every level, target in targets {
-    @limits[level] == target
-      or target < @limits[level] <= min((old @limits)[level], @levels[level].span(@slots).size())
+    @limits[level].in_force == target
+      or target
+        < @limits[level].in_force
+        <= min((old @limits)[level].in_force, @levels[level].span(@slots).size())
+  }
+
+  // The target becomes the goal, except where that would change a merge that's already due.
+  claim every level, target in targets {
+    @limits[level].goal == target or (old self).is_over_limit(level)
   }
 
   @limits = List.filled_by(@limits.size, level => {
-    target = targets.get(level) else return @limits[level]
-    toward(target, @limits[level], @levels[level].span(@slots).size())
+    limit = @limits[level]
+    target = targets.get(level) else return limit
+    LevelLimit {
+      in_force: toward(target, limit.in_force, @levels[level].span(@slots).size()),
+      goal: if @is_over_limit(level) { limit.goal } else { target },
+    }
   })
 }
 

@@ -16,5 +16,5 @@ test "the demo prints the totals that README.md shows" {
   var stdout = FakeStdout.new()
   code = with Console = edit stdout, Log = FakeLog.new() { main() }
   expect code == 0
-  expect stdout.out.utf8_lossy().lines().has("total       46.59 s  49.12 s  39.98 s")
+  expect stdout.out.utf8_lossy().lines().has("total       46.59 s  49.12 s  39.96 s")
 }

@@ -158,3 +158,11 @@ test "a limit comes down even if every write goes to a few hot keys" {
   _ = store.work(Workload { lookups: 0, scans: 1000, keys: 10 }, 20)
   expect store.tuner.levels().map(level => (level.runs, level.limit, level.target)) == [(1, 1, 1)]
 }
+
+test "a limit comes down under hot keys even if a flush arrives during every merge" {
+  var store = Store.new(default_options)
+  _ = store.work(Workload { lookups: 0, scans: 0 }, 5)
+  _ = store.work(Workload { lookups: 0, scans: 0, keys: 10, merge_pace: 4000 }, 20)
+  _ = store.work(Workload { lookups: 0, scans: 1000, keys: 10, merge_pace: 4000 }, 100)
+  expect store.tuner.runs().count(run => run.bytes > 2000) == 1
+}
