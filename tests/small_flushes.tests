@@ -1,0 +1,31 @@
+// A store that flushes on a timer makes far smaller runs than usual once its writes ease off.
+import mergetuner { Operations, Options, Run, Tuner }
+
+const usual_flush = Options { flush_bytes: 64_000_000, spare_bytes: 1 << 40 }
+
+// Returns the microseconds that merges and runs cost, at the rates that the tuner guesses, over
+// almost enough flushes to fill level 0.
+fn avoidable_time(options: Options) -> F64 {
+  var tuner = Tuner.new(options), time = 0.0
+  for id in 0..3999 {
+    tuner.observe(Operations { writes: 1280, scans: 5000 })
+    time += 5000.0 * 50.0 * F64(tuner.runs().size)
+    tuner.add_run(Run { id, bytes: 128_000 })
+    while tuner.start_merge() is some(merge) {
+      bytes = merge.runs.sum(run => run.bytes)
+      tuner.finish_merge(merge.id, Run { id: merge.runs[0].id, bytes })
+      time += 0.01 * F64(bytes)
+    }
+  }
+
+  time
+}
+
+test "the tuner is within 15% of the best fixed limit with flushes of 1/500 of the usual size" {
+  set_time_limit(120s)
+  tuned = avoidable_time(usual_flush)
+  for limit in 1..=8 {
+    fixed = Options { ..usual_flush, lowest_limit: limit, highest_limit: limit }
+    expect tuned <= 1.15 * avoidable_time(fixed)
+  }
+}
