@@ -1,4 +1,5 @@
 import ./levels { ladder }
+import ./schedule { Schedule }
 
 const only_writes = Prices { per_rewrite: 1.0, per_run: 0.0 }
 const only_reads = Prices { per_rewrite: 0.0, per_run: 1.0 }
@@ -90,4 +91,50 @@ test "a limit that's far above the fanout doesn't make merging look free" {
   (lowest, highest) = each((1, 64), (64, 64), (100_000, 100_000))
   choices = Choices { level: ladder(1000, 2)[0], fanout: 2, overlap: 0.0, lowest, highest }
   expect plan([choices], 1000, only_writes).rewrites == 1.0
+}
+
+// How many flushes of 1,000 bytes it takes to fill level 0.
+type FlushesPerFill = Size where 16 <= it <= 4000
+
+// Level 0's ceiling, divided by the bytes that all the keys would take.
+table Keys | crowding: F64 {
+  unique   | 0.0
+  many     | 0.5
+  few      | 10.0
+}
+
+// Works out what a limit really leads to, by putting every flush through a Schedule.
+fn scheduled(choices: Choices, limit: Limit) -> Plan {
+  var schedule = Schedule.new(ladder(choices.level.ceiling / 8, 8), limit, largest_size)
+  var flushes = 0, rewritten = 0, runs = 0
+  while schedule.level_of(0) == 0 and flushes < 8 * choices.level.ceiling / 1000 {
+    runs += schedule.slots.size
+    schedule.add(Run { id: flushes, bytes: 1000 })
+    flushes += 1
+    while schedule.start() is some(merge) {
+      rewritten += merge.runs.sum(run => run.bytes)
+      bytes = merged_size(merge.runs.map(run => Slot { run }), choices.overlap)
+      schedule.finish(merge.id, Run { id: merge.runs[0].id, bytes })
+    }
+  }
+
+  Plan { rewrites: F64(rewritten) / F64(flushes * 1000), runs: F64(runs) / F64(flushes) }
+}
+
+test "however small the flushes, the plan is near what the schedule does" (
+  flushes: FlushesPerFill,
+  keys: Keys,
+) {
+  set_time_limit(120s)
+  level = ladder(flushes * 1000 / 8, 8)[0]
+  overlap = keys.crowding / F64(level.ceiling)
+  choices = Choices { level, fanout: 8, overlap, lowest: 1, highest: 8 }
+  real = List.filled_by(8, at => scheduled(choices, at + 1))
+  for step in 0..20 {
+    per_run = 0.01 * 2.0.powi(step)
+    picked = plan([choices], 1000, Prices { per_rewrite: 1.0, per_run })
+    costs = real.map(outcome => outcome.rewrites + outcome.runs * per_run)
+    expect costs.all(cost => costs[picked.limits[0] - 1] <= 1.25 * cost)
+    expect 0.4 <= picked.rewrites / real[picked.limits[0] - 1].rewrites <= 2.0
+  }
 }
