@@ -29,4 +29,4 @@
 - An opened store's limits start as high as the runs that each level holds, even above `highest_limit`.
 - What the tuner has learned isn't saved, and is learned again after `open`.
 - The `tuned` forecast assumes that merges have room and keep up. While the store is growing, the cost of a write includes merges that are still to come.
-- Flushes of less than 1/256 of level 0's size are forecast as if they were that large, which understates their rewriting.
+- For flushes of less than 1/256 of level 0's size, the forecast of rewriting is rough. It's lowest for high limits, and when many writes are overwritten.

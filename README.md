@@ -62,7 +62,7 @@ demo/store.stet is a toy store to start from, and demo/main.stet takes it throug
     reloading    4.35 s   0.85 s   0.82 s   [7, 7, 7, 7]
     total       46.59 s  49.12 s  39.96 s
 
-With the default options and six levels, `add_run` and `finish_merge` took about 15 µs, and `observe` about 30 ns. At the largest fanout and limit, the first two took up to a few milliseconds.
+With the default options and six levels, `add_run` and `finish_merge` took about 15 µs, and `observe` about 30 ns. The first two took up to a millisecond with flushes far below `flush_bytes`, and a few milliseconds at the largest fanout and limit.
 
 ## What's proved
 These hold for any options and any reports. The tuner can't see your store, so they're about the runs and sizes that you've told it of.
@@ -87,10 +87,11 @@ These hold for any options and any reports. The tuner can't see your store, so t
   | Flushes that are uneven, come in bursts, or are a tenth or four times the configured size | 15% |
   | Merges that last for many flushes, or too little space to merge level 2, or both of those with uneven flushes | 15% |
   | A fanout of 2, 4 or 16, with even, uneven or large flushes | 25% |
+  | Flushes down to 1/500 of the configured size, counting level 0 alone | 25% |
   | Space for just two runs of level 1 | 35% |
 
   The planner assumes that merges have room and keep up, and plans for the mean flush. Other combinations can be further off: bursts at a fanout of 2 or 3 were up to 40% over.
-- The forecasts. On a toy store of steady size, with even flushes, ample space and merges that finish at once, they're within 5% for reads and 20% for writes. Nothing has been measured on a real disk.
+- The forecasts. On a toy store of steady size, with even flushes, ample space and merges that finish at once, they're within 5% for reads and 20% for writes. With flushes down to 1/500 of the configured size, the forecast of rewriting is between 0.4 and 2 times the truth. Nothing has been measured on a real disk.
 
 ## What's checked at run time
 The ranges of options, sizes and times, where you build the values.

@@ -6,13 +6,17 @@ import ./levels { Fanout, Level }
 import ./runs { Run, Slot, largest_size, total_bytes }
 import ./schedule { Limit }
 
-// A replay stops once enough runs have arrived to fill the level, and to pass its limit, this many
-// times. That only happens if overwrites keep it from filling up, and by then its merges have
-// settled into a cycle.
+// A replay stops once it has taken enough steps to fill the level, and to pass its limit, this many
+// times. If overwrites keep the level from filling up, its merges have settled into a cycle by
+// then.
 const replayed_fills = 8
 
-// Smaller runs are replayed as if they were this fraction of the ceiling, to bound the work.
-const most_arrivals_per_fill = 256
+// A fill is allowed this many steps, to bound the work. Smaller runs are replayed in batches, which
+// add up to no more than this fraction of the ceiling.
+const most_steps_per_fill = 256
+
+// Nor is a batch more than this fraction of the run that it's merged into.
+const fewest_batches_per_run = 4
 
 // What the limits are chosen to minimize, in microseconds for the average operation.
 pub data Prices {
@@ -83,9 +87,9 @@ fn Outcome.cost(self, prices: Prices) -> F64 {
 // Progress is how many runs a level combines into one for the next, on a log scale. It counts up to
 // the fanout, or further if the limits allow, since a run that's large enough skips a level. Where
 // overwrites keep a level from filling up, no limit makes more progress than another.
-fn progress(choices: Choices, arrivals: Int, is_filled: Bool) -> F64 {
-  most = max(choices.fanout, choices.highest)
-  F64(if is_filled { arrivals.clamp(2, most) } else { most }).ln()
+fn progress(choices: Choices, arrivals: F64, is_filled: Bool) -> F64 {
+  most = F64(max(choices.fanout, choices.highest))
+  (if is_filled { arrivals.clamp(2.0, most) } else { most }).ln()
 }
 
 // Feeds runs to an empty level until it makes one that's large enough for the next level.
@@ -93,39 +97,81 @@ fn replay(choices: Choices, limit: Limit, arrival: Size) -> Outcome {
   claim result.limit == limit
 
   level = choices.level
-  smallest = max(level.floor, level.ceiling.ceil_div(most_arrivals_per_fill))
-  bytes: Size = max(arrival, smallest)
+  bytes: Size = max(arrival, max(level.floor, 1))
 
-  // Any level is full with this many runs, so higher limits all rewrite each byte once.
-  most_runs = min(limit, most_arrivals_per_fill)
-  var slots = List<Slot>(), arrivals = 0, rewritten = 0.0, runs_seen = 0.0, is_filled = false
-  for _ in 0..replayed_fills * max(level.ceiling / bytes, most_runs + 1) {
-    runs_seen += F64(slots.size)
-    arrivals += 1
-    slots.push(imagined(bytes))
-    if slots.size > most_runs and level.choose(slots, largest_size) is some(span) {
-      inputs = slots[span.start..span.end]
-      rewritten += F64(total_bytes(inputs))
-      output = imagined(merged_size(inputs, choices.overlap))
-      slots.replace_range(span.start, span.end, [output])
-    }
-
-    is_filled = slots.any(slot => slot.run.bytes >= level.ceiling)
-    if is_filled { break }
+  // An opened store's limit can be as high as its runs, which would leave the work unbounded.
+  most_runs: Limit = min(limit, most_steps_per_fill)
+  steps_per_fill = max(min(level.ceiling / bytes, most_steps_per_fill), most_runs + 1)
+  var imagined_level = Replay { level, overlap: choices.overlap, limit: most_runs, arrival: bytes }
+  for _ in 0..replayed_fills * steps_per_fill {
+    imagined_level.add_batch()
+    imagined_level.add_run()
+    if imagined_level.is_filled() { break }
   }
 
   // A level that never filled up is counted as if it now passed on what it holds. Its overlap is
   // only an estimate, and the levels above mustn't come to think that rewriting is free.
-  arrived = F64(arrivals) * F64(bytes)
-  output_bytes = merged_size(slots, choices.overlap)
+  arrivals = imagined_level.arrivals
+  arrived = arrivals * F64(bytes)
+  output_bytes = merged_size(imagined_level.slots, choices.overlap)
   Outcome {
     limit,
-    rewrites: rewritten / arrived,
+    rewrites: imagined_level.rewritten_bytes(output_bytes) / arrived,
     passed_on: F64(output_bytes) / arrived,
-    runs: runs_seen / F64(arrivals),
+    runs: imagined_level.runs_seen / arrivals,
     output_bytes,
-    progress: progress(choices, arrivals, is_filled),
+    progress: progress(choices, arrivals, imagined_level.is_filled()),
   }
+}
+
+// An imagined level, whose runs all arrive at one size, and the totals of what it has done.
+type Replay {
+  level: Level,
+  overlap: F64,
+  limit: Limit,
+  arrival: Size,
+  slots: List<Slot> = [],
+  arrivals: F64 = 0.0,
+  runs_seen: F64 = 0.0,
+  rewritten_singly: F64 = 0.0,
+  rewritten_in_batches: F64 = 0.0,
+}
+
+fn Replay.is_filled(self) -> Bool { @slots.any(slot => slot.run.bytes >= @level.ceiling) }
+
+fn Replay.add_run(edit self) {
+  @runs_seen += F64(@slots.size)
+  @arrivals += 1.0
+  @slots.push(imagined(@arrival))
+  if @slots.size > @limit and @level.choose(@slots, largest_size) is some(span) {
+    inputs = @slots[span.start..span.end]
+    @rewritten_singly += F64(total_bytes(inputs))
+    output = imagined(merged_size(inputs, @overlap))
+    @slots.replace_range(span.start, span.end, [output])
+  }
+}
+
+// In a level that's at its limit, runs that are much smaller than its newest are merged into that
+// one, one after another. This skips ahead over a batch of those, leaving the last for add_run.
+fn Replay.add_batch(edit self) {
+  if @slots.size < @limit { return }
+  newest = @slots[@slots.size - 1].run.bytes
+  batch = min(newest / fewest_batches_per_run, @level.ceiling / most_steps_per_fill)
+  if batch <= @arrival { return }
+
+  skipped = F64(batch - @arrival) / F64(@arrival)
+  grown = merged_size([imagined(newest), imagined(batch - @arrival)], @overlap)
+  @runs_seen += skipped * F64(@slots.size)
+  @arrivals += skipped
+  @rewritten_in_batches += skipped * (F64(newest) + F64(grown) + F64(@arrival)) / 2.0
+  @slots[@slots.size - 1] = imagined(grown)
+}
+
+// If the steps ran out while the level was still growing, the runs that batches go into would have
+// grown in proportion, and so would the cost of each byte in a batch.
+fn Replay.rewritten_bytes(self, held_bytes: Size) -> F64 {
+  final_bytes = min(F64(@level.ceiling), 1.0 / @overlap)
+  @rewritten_singly + @rewritten_in_batches * max(final_bytes / F64(held_bytes), 1.0)
 }
 
 fn imagined(bytes: Size) -> Slot { Slot { run: Run { id: 0, bytes } } }
