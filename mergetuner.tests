@@ -165,6 +165,15 @@ test "reopening a store with lower limits doesn't rewrite it" {
   expect tuner.work(writing, 20, 1).map(merge => merge.runs.size) == [3]
 }
 
+test "a level that was empty when the store was opened keeps to the highest limit" {
+  existing = List.filled_by(20, id => Run { id, bytes: 1000 })
+  var tuner = Tuner.open(Options { ..small, lowest_limit: 3, highest_limit: 3 }, existing)
+  _ = tuner.work(writing, 20, 7)
+  tuner.add_run(Run { id: 27, bytes: 100_000 })
+  expect tuner.levels()[2] == LevelStatus { runs: 5, limit: 3, target: 3, is_blocked: false }
+  expect tuner.start_merge()?.level == 2
+}
+
 test "dropping a large run moves the older, smaller ones down, where they count as arrivals" {
   (smaller, merged) = each((7, none), (8, some(8)))
   sizes: List<Size> = List.filled(smaller, Size(1000)) + [9000]
