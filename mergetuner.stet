@@ -124,6 +124,13 @@ pub fn Tuner.open(options: Options, existing: [Run]) -> Tuner fails Refusal {
 
   claim if succeeds { result.schedule.due() is none }
 
+  // No limit is raised further than its own level's runs need, even in a level that's not in use.
+  claim if succeeds {
+    every at, limit in result.schedule.limits {
+      limit.in_force <= max(options.highest_limit, result.schedule.levels[at].span(result.schedule.slots).size())
+    }
+  }
+
   var tuner = Tuner.new(options)
   tuner.schedule.restore(existing)
   tuner.retune()

@@ -57,12 +57,14 @@ fn options(policy: Policy, spare_bytes: Size) -> Options {
   }
 }
 
-fn exactly(limit: Int) -> List<Bounds> {
-  List.filled(level_count, Bounds { least: limit, most: limit })
-}
+fn exactly(limit: Int) -> Bounds { Bounds { least: limit, most: limit } }
 
 fn Store.new(policy: Policy) -> Store {
-  Store { tuner: Tuner.new(options(policy, 30)), policy, bounds: exactly(policy.highest) }
+  Store {
+    tuner: Tuner.new(options(policy, 30)),
+    policy,
+    bounds: List.filled(level_count, exactly(policy.highest)),
+  }
 }
 
 fn Store.new_table(edit self) -> Table {
@@ -233,7 +235,8 @@ fn Store.apply(edit self, step: Step) {
     :reopen => {
       @merges.clear()
       @tuner = Tuner.open(options(@policy, @spare), @tables.map(table => table.run()))
-      @bounds = exactly(max(@policy.highest, @tables.size))
+      @bounds =
+        List.filled_by(level_count, level => exactly(max(@policy.highest, @held(level).size)))
       @allow_retuning()
       expect @tuner.start_merge() is none
     }
