@@ -127,7 +127,8 @@ pub fn Tuner.open(options: Options, existing: [Run]) -> Tuner fails Refusal {
   // No limit is raised further than its own level's runs need, even in a level that's not in use.
   claim if succeeds {
     every at, limit in result.schedule.limits {
-      limit.in_force <= max(options.highest_limit, result.schedule.levels[at].span(result.schedule.slots).size())
+      limit.in_force
+        <= max(options.highest_limit, result.schedule.levels[at].span(result.schedule.slots).size())
     }
   }
 
@@ -299,6 +300,9 @@ fn Tuner.retune(edit self) {
   claim @schedule.slots == old @schedule.slots and @schedule.spare == old @schedule.spare
   claim if @schedule.due() is some(due) { (old @schedule).due_in(due.level) == due.span }
   claim @is_retuned()
+  claim every at, limit in @schedule.limits {
+    limit.in_force <= max(@options.highest_limit, (old @schedule.limits)[at].in_force)
+  }
 
   @schedule.move_limits(@plan(@choices()).limits)
 }

@@ -139,6 +139,10 @@ pub fn Schedule.restore(edit self, existing: [Run]) fails Refusal {
     every level in 0..@levels.size { @due_in(level) is none }
   }
 
+  claim every level, limit in @limits {
+    limit.in_force <= max((old @limits)[level].in_force, @levels[level].span(@slots).size())
+  }
+
   var ids = Set<Int>()
   for at, run in existing {
     invariant every i in 0..at { ids.has(existing[i].id) }
@@ -151,8 +155,10 @@ pub fn Schedule.restore(edit self, existing: [Run]) fails Refusal {
   }
 
   @slots = existing.map(run => Slot { run })
-  @limits =
-    @limits.map(limit => LevelLimit { ..limit, in_force: max(limit.in_force, existing.size) })
+  @limits = List.filled_by(@limits.size, level => {
+    limit = @limits[level]
+    LevelLimit { ..limit, in_force: max(limit.in_force, @levels[level].span(@slots).size()) }
+  })
 }
 
 // Returns the level of the run at this position. Every run has one.
