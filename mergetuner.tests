@@ -119,6 +119,18 @@ test "a merge shows how much its own level overwrites, unless it leaves nothing"
   expect tuner.choices().map(level => level.overlap) == [0.0, 1.0 / 8192.0]
 }
 
+test "a large run that arrives during a merge isn't taken to have that merge's overwrites" {
+  var tuner = Tuner.new(small)
+  for id in 0..8 { tuner.add_run(Run { id, bytes: 1000 }) }
+  merge = tuner.start_merge() else panic("no merge was due")
+  var finished_first = copy tuner
+  finished_first.finish_merge(merge.id, Run { id: 0, bytes: 2000 })
+  finished_first.add_run(Run { id: 8, bytes: 100_000 })
+  tuner.add_run(Run { id: 8, bytes: 100_000 })
+  tuner.finish_merge(merge.id, Run { id: 0, bytes: 2000 })
+  expect tuner.forecast().tuned == finished_first.forecast().tuned
+}
+
 test "reads still pay for the runs that are being merged" {
   var tuner = Tuner.new(Options { ..small, highest_limit: 1 })
   for id in 0..2 { tuner.add_run(Run { id, bytes: 1000 }) }
