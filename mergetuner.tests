@@ -131,6 +131,25 @@ test "a large run that arrives during a merge isn't taken to have that merge's o
   expect tuner.forecast().tuned == finished_first.forecast().tuned
 }
 
+test "what a merge teaches doesn't depend on the runs that are newer than it" (
+  inputs: [u16; 2],
+  output: u16,
+  newer: List<u32>,
+) {
+  var alone = Tuner.new(Options { ..small, flush_bytes: 10, highest_limit: 1 })
+
+  // The larger goes last, so that both are in one level.
+  for id, bytes in inputs.sorted() { alone.add_run(Run { id, bytes }) }
+  merge = alone.start_merge() else panic("no merge was due")
+  var followed = copy alone
+  for at, bytes in newer { followed.add_run(Run { id: 2 + at, bytes }) }
+  alone.finish_merge(merge.id, Run { id: 0, bytes: output }, 1ms)
+  followed.finish_merge(merge.id, Run { id: 0, bytes: output }, 1ms)
+  for level in 0..alone.schedule.levels.size {
+    expect followed.model.overlap(level) == alone.model.overlap(level)
+  }
+}
+
 test "reads still pay for the runs that are being merged" {
   var tuner = Tuner.new(Options { ..small, highest_limit: 1 })
   for id in 0..2 { tuner.add_run(Run { id, bytes: 1000 }) }
