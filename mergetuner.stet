@@ -210,10 +210,11 @@ pub fn Tuner.finish_merge(edit self, id: MergeId, output: Run?, time: Elapsed? =
   }
 
   span = @schedule.span_of(id) else fail :unknown_merge(id)
-  level = @schedule.level_of(span.start)
   inputs = copy @schedule.slots[span.start..span.end]
   @schedule.finish(id, output)
-  @model.learn_merge(level, inputs, output?.bytes else 0, time)
+
+  // The inputs' own sizes give the level, since a larger run may have arrived during the merge.
+  @model.learn_merge(@schedule.top_level_of(inputs), inputs, output?.bytes else 0, time)
   @retune()
 }
 
@@ -267,7 +268,7 @@ pub fn Tuner.forecast(self) -> Forecast {
 
 // Describes each level, from level 0 up to that of the oldest run.
 pub fn Tuner.levels(self) -> List<LevelStatus> {
-  claim result.size == @schedule.level_of(0) + 1
+  claim result.size == @schedule.top_level_of(@schedule.slots) + 1
   claim every at, status in result {
     status.limit == @schedule.limits[at].in_force
       and status.runs == @schedule.levels[at].span(@schedule.slots).size()
@@ -311,7 +312,7 @@ fn Tuner.retune(edit self) {
 fn Tuner.choices(self) -> List<Choices> {
   claim result.size <= @schedule.levels.size
 
-  List.filled_by(@schedule.level_of(0) + 1, at => {
+  List.filled_by(@schedule.top_level_of(@schedule.slots) + 1, at => {
     Choices {
       level: @schedule.levels[at],
       fanout: @options.fanout,

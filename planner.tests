@@ -107,7 +107,7 @@ table Keys | crowding: F64 {
 fn scheduled(choices: Choices, limit: Limit) -> Plan {
   var schedule = Schedule.new(ladder(choices.level.ceiling / 8, 8), limit, largest_size)
   var flushes = 0, rewritten = 0, runs = 0
-  while schedule.level_of(0) == 0 and flushes < 8 * choices.level.ceiling / 1000 {
+  while schedule.top_level_of(schedule.slots) == 0 and flushes < 8 * choices.level.ceiling / 1000 {
     runs += schedule.slots.size
     schedule.add(Run { id: flushes, bytes: 1000 })
     flushes += 1

@@ -161,13 +161,13 @@ pub fn Schedule.restore(edit self, existing: [Run]) fails Refusal {
   })
 }
 
-// Returns the level of the run at this position. Every run has one.
-pub fn Schedule.level_of(self, at: Size) -> Size {
+// Returns the level of the largest of these runs, or 0 if there are none.
+pub fn Schedule.top_level_of(self, slots: [Slot]) -> Size {
   claim never panics
   claim result < @levels.size
-  claim if at < @slots.size { @levels[result].holds(@slots, at) }
+  claim if not slots.is_empty() { @levels[result].holds(slots, 0) }
 
-  level = @levels.find_where(level => level.span(@slots).start <= at)
+  level = @levels.find_where(level => level.span(slots).start == 0)
   level else panic("the last level takes runs of any size, so it starts at 0")
 }
 
