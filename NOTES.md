@@ -3,8 +3,10 @@
 ## Open questions
 - **Is the spare space a budget, or the free space on the disk?** It's taken as a budget for merges alone, which new runs don't use up. A store whose disk is filling reports a smaller budget. One that's smaller than the merges in progress need is refused, until enough of them are canceled.
 - **How much space does a merge need?** It's taken to need as much as its inputs hold, from when it starts until it's finished or canceled.
-- **Should a store that's only being read be merged?** It isn't. Merges have to "naturally come due", which is taken to mean that a run arrives, so a lower limit has no effect until there are more writes.
+- **Should a store that's only being read be merged?** It isn't. Merges have to "naturally come due", which is taken to mean that a run arrives, so a lower limit has no effect until there are more writes. The same goes for the higher levels of a store whose writes all go to a few hot keys, since no run reaches them. The alternative is to merge a level once its reads have cost more than the merge would.
 - **May a lower limit ever lead to a merge of the whole store?** Yes, but not alone. A run of that level's size has to arrive first, and put the level over its limit.
+- **Should runs that are too large to merge count against the limit?** They do. So once a level has outgrown the spare space, each new run is merged into the one before it, even with only writes. With room for 7 flushes that rewrote each byte 3.8 times, and with room for 63 at a fanout of 64, 20 times, where once would do. Leaving them out would save that, and cost reads a few more runs.
+- **Should the tuner try other limits just to measure them?** It doesn't. It learns what a run costs a read from changes in the number of runs, so a small store that always has one run keeps the guess, and may keep a limit of 1 that it doesn't need.
 - **Is a run that moves down a level an arrival?** It's taken to be. Dropping a large run, or merging it into a small one, moves the older, smaller runs down to the level of their own size. If that puts the level over its limit, it's merged (rule 6), even with no new writes, and even if it's the whole store. To put that off, `remove_run` would have to raise limits.
 
 ## Rules that must always hold
@@ -20,7 +22,8 @@
 - Level 0 is for runs of less than `flush_bytes` × `fanout`. A run that's older than a larger one is in the larger one's level.
 - Runs that are being merged don't count against their level's limit.
 - A merge starts from its level's two newest free runs that fit. It takes older ones until the level would be down to its target, and then each one that it would at least double, or all that fit if the level has enough data to make a run for the next.
-- A target that changes while its level is over its limit doesn't affect the merges that are already due.
+- While a level is over its limit, a new target doesn't change which runs its merge takes, though a higher one can call the merge off.
+- What a merge loses to overwrites is learned for the level of its largest input.
 - When several levels are due, the lowest goes first. A level with no room for any merge is passed over.
 - A merge's output may reuse the id of one of its inputs, and is accepted even if it's larger than they were. A merge's id is never reused by that tuner, so a second report of it is refused.
 - A run that's being merged can't be removed.
@@ -28,5 +31,5 @@
 - Under writes, a level collects about as many runs as `highest_limit` allows, even if fewer would fill it. So a merge's output may skip a level.
 - An opened store's limits start as high as the runs that each level holds, even above `highest_limit`.
 - What the tuner has learned isn't saved, and is learned again after `open`.
-- The `tuned` forecast assumes that merges have room and keep up. While the store is growing, the cost of a write includes merges that are still to come.
+- The `tuned` forecast, and the cost of a write `now`, assume that merges have room and keep up. While the store is growing, the cost of a write includes merges that are still to come.
 - For flushes of less than 1/256 of level 0's size, the forecast of rewriting is rough. It's lowest for high limits, and when many writes are overwritten.

@@ -72,13 +72,15 @@ These hold for any options and any reports. The tuner can't see your store, so t
 - The inputs of the merges in progress never add up to more than the spare space, which only `set_spare_bytes` changes. That a merge needs no more than its inputs hold is assumed.
 - Adding, removing and merging runs changes no other run, and no two runs share an id. A report is refused exactly when it repeats a run's id, names an unknown run or merge, removes a run that's being merged, or cuts the spare space below what's in use. A refused report changes nothing.
 - Each run is in the level of the largest among itself and the newer runs. A merge only starts in a level that has more free runs than its limit, and only takes that level's runs. If a level is over its limit, and two of its adjacent runs are free and fit in the space that's left, there's a merge to start.
-- Limits only change in `add_run` and `finish_merge`, and never fall below the number of runs in their level. A merge that's due after any call would also have been due had that call changed no limit. Reporting operations doesn't change the next merge, and a store that has just been opened has none due. This is about one call: a lower limit does bring on a merge once its level gains a run, from a flush, a merge or the removal of a newer, larger run.
+- A merge takes enough runs to bring its level's free runs down to its target, unless the next older run is being merged, doesn't fit or is in another level. That's the last target from before the level went over its limit, or `highest_limit` if it had none.
+- Limits only change in `add_run` and `finish_merge`, and never fall below the number of runs in their level. A merge that's due after any call would also have been due had that call changed no limit. Reporting operations doesn't change the next merge, and a store that has just been opened has none due. Opening raises no limit further than its level's runs need. This is about one call: a lower limit does bring on a merge once its level gains a run, from a flush, a merge or the removal of a newer, larger run.
 - After `add_run` or `finish_merge`, each limit in `levels()` is at its target, or is above it and no higher than its level's number of runs. Targets are within `lowest_limit` and `highest_limit`. Whether they're good targets is only tested.
 - What's been learned from operations only changes in `observe`, from flushes in `add_run`, and from merges in `finish_merge`. What each of those learns is only tested.
 
 ## What's only tested
 - The rules above about runs, space and limits, end to end, against a store of real values with several merges going at once. It works out from its own records how low and how high each limit can be, and checks the next merge against that after every report.
-- Which of a level's runs a merge takes, beyond the rules above, and the reason that a refusal gives.
+- Which of a level's runs a merge takes, beyond the rules above, a merge's `level`, a level's `is_blocked`, and the reason that a refusal gives.
+- That a limit then reaches its target. It only does in a level that goes on gaining runs.
 - The choice of limits. On the toy store, more reads mean fewer runs and more writes mean less rewriting, and the tuner beats every fixed limit on the demo's workload. For steady workloads of writes, lookups and scans, its avoidable cost is this close to that of the best fixed limit from 1 to 8:
 
   | Conditions | Within |
@@ -90,7 +92,7 @@ These hold for any options and any reports. The tuner can't see your store, so t
   | Flushes down to 1/500 of the configured size, counting level 0 alone | 25% |
   | Space for just two runs of level 1 | 35% |
 
-  The planner assumes that merges have room and keep up, and plans for the mean flush. Other combinations can be further off: bursts at a fanout of 2 or 3 were up to 40% over.
+  The planner assumes that merges have room and keep up, and plans for the mean flush. It also takes writes to be spread evenly over the keys. Other combinations can be further off: bursts at a fanout of 2 or 3 were up to 22% over, and a few hot keys on top of older data cost up to about 4 times as much as the best fixed limit.
 - The forecasts. On a toy store of steady size, with even flushes, ample space and merges that finish at once, they're within 5% for reads and 20% for writes. With flushes down to 1/500 of the configured size, the forecast of rewriting is between 0.4 and 2 times the truth. Nothing has been measured on a real disk.
 
 ## What's checked at run time
