@@ -1,13 +1,7 @@
 # Notes
 
 ## Open questions
-- **Is the spare space a budget, or the free space on the disk?** It's taken as a budget for merges alone, which new runs don't use up. A store whose disk is filling reports a smaller budget. One that's smaller than the merges in progress need is refused, until enough of them are canceled.
-- **How much space does a merge need?** It's taken to need as much as its inputs hold, from when it starts until it's finished or canceled.
-- **Should a store that's only being read be merged?** It isn't. Merges have to "naturally come due", which is taken to mean that a run arrives, so a lower limit has no effect until there are more writes. The same goes for the higher levels of a store whose writes all go to a few hot keys, since no run reaches them. The alternative is to merge a level once its reads have cost more than the merge would.
-- **May a lower limit ever lead to a merge of the whole store?** Yes, but not alone. A run of that level's size has to arrive first, and put the level over its limit.
 - **Should runs that are too large to merge count against the limit?** They do. So once a level has outgrown the spare space, each new run is merged into the one before it, even with only writes. With room for 7 flushes that rewrote each byte 3.8 times, and with room for 63 at a fanout of 64, 20 times, where once would do. Leaving them out would save that, and cost reads a few more runs.
-- **Should the tuner try other limits just to measure them?** It doesn't. It learns what a run costs a read from changes in the number of runs, so a small store that always has one run keeps the guess, and may keep a limit of 1 that it doesn't need.
-- **Is a run that moves down a level an arrival?** It's taken to be. Dropping a large run, or merging it into a small one, moves the older, smaller runs down to the level of their own size. If that puts the level over its limit, it's merged (rule 6), even with no new writes, and even if it's the whole store. To put that off, `remove_run` would have to raise limits.
 
 ## Rules that must always hold
 1. A merge takes two or more runs that are next to each other in age, and its output takes their place, so an old value never hides a newer one.
@@ -19,6 +13,12 @@
 7. The limits follow my workload: more reads mean fewer runs, and more writes mean less rewriting.
 
 ## Other rules
+- The spare space is a budget for merges alone, which new runs don't use up. A store whose disk is filling reports a smaller budget. One that's smaller than the merges in progress need is refused, until enough of them are canceled.
+- A merge needs as much space as its inputs hold, from when it starts until it's finished or canceled.
+- Reads alone bring no merge due, so a lower limit has no effect until there are more writes. The same goes for the higher levels of a store whose writes all go to a few hot keys, since no run reaches them.
+- A lower limit may lead to a merge of the whole store, but only once a run arrives in that level and puts it over its limit.
+- A run that moves down a level is an arrival. Dropping a large run, or merging it into a small one, moves the older, smaller runs down to the level of their own size. If that puts the level over its limit, it's merged, even with no new writes, and even if it's the whole store.
+- The tuner doesn't try limits just to measure them. It learns what a run costs a read from changes in the number of runs, so a small store that always has one run keeps the guess, and may keep a limit of 1 that it doesn't need.
 - Level 0 is for runs of less than `flush_bytes` × `fanout`. A run that's older than a larger one is in the larger one's level.
 - Runs that are being merged don't count against their level's limit.
 - A merge starts from its level's two newest free runs that fit. It takes older ones until the level would be down to its target, and then each one that it would at least double, or all that fit if the level has enough data to make a run for the next.
@@ -28,7 +28,7 @@
 - A merge's output may reuse the id of one of its inputs, and is accepted even if it's larger than they were. A merge's id is never reused by that tuner, so a second report of it is refused.
 - A run that's being merged can't be removed.
 - Until operations are reported, the store is taken to be only written to.
-- Under writes, a level collects about as many runs as `highest_limit` allows, even if fewer would fill it. So a merge's output may skip a level.
+- Under writes, a level collects about as many runs as `highest_limit` allows, even above the fanout, where fewer would fill it. So a merge's output may skip a level.
 - An opened store's limits start as high as the runs that each level holds, even above `highest_limit`.
 - What the tuner has learned isn't saved, and is learned again after `open`.
 - The `tuned` forecast, and the cost of a write `now`, assume that merges have room and keep up. While the store is growing, the cost of a write includes merges that are still to come.
