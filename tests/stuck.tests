@@ -1,0 +1,97 @@
+// Checks levels that have outgrown the spare space. A run is stuck if it has a neighbor in its
+// level, and wouldn't fit in the whole spare space together with any such neighbor.
+import mergetuner { AllowedLimit, Merge, Operations, Options, Run, Tuner }
+
+const writing = Operations { writes: 10 }
+const scanning = Operations { writes: 10, scans: 100 }
+
+fn with_spare(spare_bytes: Size) -> Options {
+  Options { flush_bytes: 1000, spare_bytes, half_life: 1000 }
+}
+
+fn fixed(limit: AllowedLimit, spare_bytes: Size) -> Options {
+  Options { ..with_spare(spare_bytes), lowest_limit: limit, highest_limit: limit }
+}
+
+// Its merges finish at once, with nothing overwritten.
+type Store { tuner: Tuner, next_id: Int }
+
+fn Store.open(options: Options, sizes: [Size] = []) -> Store {
+  existing = List.filled_by(sizes.size, id => Run { id, bytes: sizes[id] })
+  Store { tuner: Tuner.open(options, existing), next_id: sizes.size }
+}
+
+fn Store.new_run(edit self, bytes: Size) -> Run {
+  @next_id += 1
+  Run { id: @next_id - 1, bytes }
+}
+
+// Reports the operations and then a flush, and returns the merges that it led to.
+fn Store.flush(edit self, done: Operations = Operations {}) -> List<Merge> {
+  var merges = List<Merge>()
+  @tuner.observe(done)
+  @tuner.add_run(@new_run(1000))
+  while @tuner.start_merge() is some(merge) {
+    @tuner.finish_merge(merge.id, @new_run(merge.runs.sum(run => run.bytes)))
+    merges.push(merge)
+  }
+
+  merges
+}
+
+// Makes these flushes, and returns the bytes that merges read for each byte that was flushed.
+fn Store.work(edit self, done: Operations, flushes: Int) -> F64 {
+  var rewritten = 0
+  for _ in 0..flushes {
+    rewritten += @flush(done).sum(merge => merge.runs.sum(run => run.bytes))
+  }
+
+  F64(rewritten) / F64(flushes * 1000)
+}
+
+fn Store.sizes(self) -> List<Size> { @tuner.runs().map(run => run.bytes) }
+fn ids(merge: Merge) -> List<Int> { merge.runs.map(run => run.id) }
+
+test "stuck runs block their level, but don't bring on a merge of the others" {
+  var store = Store.open(fixed(3, 5000), [5000, 5000, 5000])
+  for _ in 0..3 {
+    expect store.flush().is_empty() and store.tuner.levels()[0].is_blocked
+  }
+
+  expect store.flush().map(merge => ids(merge)) == [[3, 4, 5, 6]]
+}
+
+test "stuck runs count again as soon as there's room for them" {
+  var store = Store.open(fixed(3, 5000), [5000, 5000, 5000])
+  _ = store.work(Operations {}, 2)
+  store.tuner.set_spare_bytes(100_000)
+  expect store.tuner.start_merge().map(merge => ids(merge)) == [0, 1, 2, 3, 4]
+}
+
+test "a level that has outgrown the spare space follows the workload in both directions" {
+  var store = Store.open(with_spare(7000))
+  expect store.work(writing, 700) <= 1.2
+  expect store.sizes().size <= 115
+
+  _ = store.work(scanning, 70)
+  for _ in 0..70 {
+    _ = store.flush(scanning)
+    expect store.sizes().last_items(2).sum() > 7000
+  }
+
+  expect store.work(writing, 700) <= 1.3
+}
+
+test "rewriting stays low with room for many flushes, in a higher level or at a large fanout" {
+  (options, most) =
+    each((with_spare(60_000), 2.2), (Options { ..with_spare(63_000), fanout: 64 }, 4.0))
+  var store = Store.open(options)
+  expect store.work(writing, 1400) <= most
+  expect store.sizes().size <= 38
+}
+
+test "more space doesn't start a merge of a store that was opened with stuck runs" {
+  var store = Store.open(fixed(3, 0), List.filled(10, Size(1000)))
+  store.tuner.set_spare_bytes(1_000_000)
+  expect store.tuner.start_merge() is none
+}
