@@ -39,6 +39,8 @@ type Store {
   tuner: Tuner,
   policy: Policy,
   bounds: List<Bounds>,
+  // The same for the limit on the runs that aren't stuck, which can fall further.
+  loose_bounds: List<Bounds>,
   spare: Size = 30,
   tables: List<Table> = [],
   merges: List<Merge> = [],
@@ -64,6 +66,7 @@ fn Store.new(policy: Policy) -> Store {
     tuner: Tuner.new(options(policy, 30)),
     policy,
     bounds: List.filled(level_count, exactly(policy.highest)),
+    loose_bounds: List.filled(level_count, exactly(policy.highest)),
   }
 }
 
@@ -126,6 +129,14 @@ fn Store.idle(self, level: Int) -> List<Int> {
   @held(level).filter(at => not @is_merging(@tables[at].run()))
 }
 
+fn Store.is_stuck(self, at: Int) -> Bool {
+  neighbors = @held(@level_of(at)).filter(other => (other - at).abs() == 1)
+  not neighbors.is_empty()
+    and neighbors.all(other => @tables[at].values.size + @tables[other].values.size > @spare)
+}
+
+fn Store.count_loose(self, positions: [Int]) -> Int { positions.count(at => not @is_stuck(at)) }
+
 fn Store.has_room_to_merge(self, level: Int) -> Bool {
   idle = @idle(level)
   idle.any(
@@ -138,24 +149,29 @@ fn Store.expect_nothing_to_merge(self) {
   for level, status in @tuner.levels() {
     expect status.runs == @held(level).size
     expect status.is_blocked == (@idle(level).size > status.limit)
-    expect not (status.is_blocked and @has_room_to_merge(level))
+    expect not (@count_loose(@idle(level)) > status.limit and @has_room_to_merge(level))
   }
 }
 
 // The limits of the levels that are in use may now move, but not to below the runs that they hold.
 fn Store.allow_retuning(edit self) {
   for level in 0..=@level_of(0) {
-    held = @held(level).size
-    Bounds { least, most } = @bounds[level]
-    @bounds[level] = Bounds {
-      least: max(@policy.lowest, min(least, held)),
-      most: max(@policy.highest, min(most, held)),
-    }
+    held = @held(level)
+    @bounds[level] = @bounds[level].retuned(@policy, held.size)
+    @loose_bounds[level] = @loose_bounds[level].retuned(@policy, @count_loose(held))
+  }
+}
+
+fn Bounds.retuned(self, policy: Policy, runs: Int) -> Bounds {
+  Bounds {
+    least: max(policy.lowest, min(@least, runs)),
+    most: max(policy.highest, min(@most, runs)),
   }
 }
 
 // Rules 4 and 6. Once the tuner has left some runs of a level alone though there was room to merge
-// them, it can't ask for that level to be merged until it has more.
+// them, it can't ask for that level to be merged until it has more. Stuck runs neither bring a
+// merge on, nor keep the others from theirs.
 fn Store.check_next_merge(edit self) {
   var probe = copy @tuner
   next = probe.start_merge()
@@ -163,14 +179,18 @@ fn Store.check_next_merge(edit self) {
     start = @position(merge)
     expect @level_of(start) == merge.level and @level_of(start + merge.runs.size - 1) == merge.level
     expect @idle(merge.level).size > @bounds[merge.level].least
+    expect @count_loose(@idle(merge.level)) > @loose_bounds[merge.level].least
   }
 
   for passed_over in 0..(next?.level else level_count) {
     if not @has_room_to_merge(passed_over) { continue }
     idle = @idle(passed_over).size
+    loose = @count_loose(@idle(passed_over))
+    expect idle <= @bounds[passed_over].most or loose <= @loose_bounds[passed_over].most
+
+    // Whichever of the two limits held the merge back, the reported one is at least this.
     edit bounds = @bounds[passed_over]
-    expect idle <= bounds.most
-    bounds.least = max(bounds.least, idle)
+    bounds.least = max(bounds.least, loose)
   }
 }
 
@@ -237,6 +257,7 @@ fn Store.apply(edit self, step: Step) {
       @tuner = Tuner.open(options(@policy, @spare), @tables.map(table => table.run()))
       @bounds =
         List.filled_by(level_count, level => exactly(max(@policy.highest, @held(level).size)))
+      @loose_bounds = @bounds
       @allow_retuning()
       expect @tuner.start_merge() is none
     }

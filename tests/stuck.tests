@@ -95,3 +95,49 @@ test "more space doesn't start a merge of a store that was opened with stuck run
   store.tuner.set_spare_bytes(1_000_000)
   expect store.tuner.start_merge() is none
 }
+
+// The spare space, in flushes. At a fanout of 64, level 0 outgrows any of these.
+type Room = Size where 2 <= it <= 63
+type FixedLimit = Size where 1 <= it <= 8
+
+// Returns the rewriting in a level that has ample space, up to when it passes on a run of that
+// size.
+fn rewriting_with_none_stuck(limit: FixedLimit, room: Room) -> F64 {
+  var store = Store.open(Options { ..fixed(limit, 1_000_000), fanout: room })
+  var flushes = 0, rewritten = 0.0
+  while store.tuner.levels().size == 1 {
+    rewritten += store.work(writing, 1)
+    flushes += 1
+  }
+
+  rewritten / F64(flushes)
+}
+
+test "with any space and any limit, the other runs are merged about as if none were stuck" (
+  limit: FixedLimit,
+  room: Room,
+) {
+  set_time_limit(120s)
+  stuck: List<Size> = [room * 1000, room * 1000]
+  var store = Store.open(Options { ..fixed(limit, room * 1000), fanout: 64 }, stuck)
+  expect store.work(writing, 4 * room + limit) <= rewriting_with_none_stuck(limit, room) + 0.5
+
+  // Only as many of the newest runs as the limit allows can be small, and one that waits for them.
+  sizes = store.sizes()
+  expect sizes[..max(sizes.size - limit - 1, 0)].all(bytes => 2 * bytes > room * 1000)
+}
+
+test "with any space, more reads mean fewer runs and more writes mean less rewriting" (room: Room) {
+  set_time_limit(120s)
+  stuck: List<Size> = List.filled(8, room * 1000)
+  var written = Store.open(Options { ..with_spare(room * 1000), fanout: 64 }, stuck)
+  var scanned = copy written
+  var more_runs = 0, less_rewriting = 0.0
+  for _ in 0..2 * room + 8 {
+    less_rewriting += scanned.work(Operations { writes: 10, scans: 1000 }, 1)
+      - written.work(writing, 1)
+    more_runs += written.sizes().size - scanned.sizes().size
+  }
+
+  expect more_runs > 2 * room and less_rewriting > 0.0
+}
