@@ -1,7 +1,7 @@
 # Notes
 
 ## Open questions
-- **Should runs that are too large to merge count against the limit?** They do. So once a level has outgrown the spare space, each new run is merged into the one before it, even with only writes. With room for 7 flushes that rewrote each byte 3.8 times, and with room for 63 at a fanout of 64, 20 times, where once would do. Leaving them out would save that, and cost reads a few more runs.
+- **How many writes come with each of case 4's last 700 flushes?** The ticket about stuck runs doesn't say. With 1,000 their rewriting is 1.03, within its bound of 1.3. With 10, as earlier in that case, it's 3.0, because the scans take 700 flushes to fade from the measured mix, and the target is still 1 halfway through. The level follows that target, and rewrites each byte once when it's back at 7.
 
 ## Rules that must always hold
 1. A merge takes two or more runs that are next to each other in age, and its output takes their place, so an old value never hides a newer one.
@@ -9,8 +9,10 @@
 3. The merges in progress never need more than the spare space.
 4. A change of limits alone never starts a rewrite of my whole store.
 5. The tuner never loses or invents a run, and a report that it refuses changes nothing.
-6. A level that's over its limit gets a merge, if there's room for one.
-7. The limits follow my workload: more reads mean fewer runs, and more writes mean less rewriting.
+6. A level that's over its limit, not counting its stuck runs, gets a merge if there's room for one.
+7. The limits follow my workload: more reads mean fewer runs, and more writes mean less rewriting, also in a level that has outgrown the spare space.
+
+A run is *stuck* when it has a neighbor in its level, and wouldn't fit in the whole spare space together with any such neighbor. The others are *loose*.
 
 ## Other rules
 - The spare space is a budget for merges alone, which new runs don't use up. A store whose disk is filling reports a smaller budget. One that's smaller than the merges in progress need is refused, until enough of them are canceled.
@@ -21,8 +23,11 @@
 - The tuner doesn't try limits just to measure them. It learns what a run costs a read from changes in the number of runs, so a small store that always has one run keeps the guess, and may keep a limit of 1 that it doesn't need.
 - Level 0 is for runs of less than `flush_bytes` × `fanout`. A run that's older than a larger one is in the larger one's level.
 - Runs that are being merged don't count against their level's limit.
-- A merge starts from its level's two newest free runs that fit. It takes older ones until the level would be down to its target, and then each one that it would at least double, or all that fit if the level has enough data to make a run for the next.
-- While a level is over its limit, a new target doesn't change which runs its merge takes, though a higher one can call the merge off.
+- In a level with no stuck runs, a merge starts from the two newest free runs that fit. It takes older ones until the level would be down to its target, and then each one that it would at least double, or all that fit if the level has enough data to make a run for the next.
+- In a level with stuck runs, a merge starts from the two oldest free runs that fit, and takes as many newer ones as fit. If that would reach the level's newest run, it's chosen from among those as in a level with none.
+- A run whose neighbor is being merged isn't stuck if the two would fit. Nor does the space that other merges are using make a run stuck.
+- The limit in `levels()` counts stuck runs, and never falls below them, so that more space alone doesn't start a merge in a level that's within it. Loose runs have a second limit, which isn't reported. A merge is due once the level is over both.
+- While a level is due a merge, a new target doesn't change which runs it takes, though a higher one can call the merge off. Nor does it change the merge that more space would start by freeing all of a blocked level's stuck runs.
 - What a merge loses to overwrites is learned for the level of its largest input.
 - When several levels are due, the lowest goes first. A level with no room for any merge is passed over.
 - A merge's output may reuse the id of one of its inputs, and is accepted even if it's larger than they were. A merge's id is never reused by that tuner, so a second report of it is refused.

@@ -67,6 +67,46 @@ fn past_newest(slots: [Slot], bytes: Int) -> Size {
   if slots.find_last_where(slot => slot.run.bytes >= bytes) is some(at) { at + 1 } else { 0 }
 }
 
+// Whether the run at this position, among just its level's runs, has a neighbor and wouldn't fit in
+// the whole spare space with any. A run that isn't stuck is called loose.
+pub fn is_stuck(slots: [Slot], at: Int, spare: Size) -> Bool {
+  require 0 <= at < slots.size
+  spec neighbors = [at - 1, at + 1].filter(other => 0 <= other < slots.size)
+  claim result
+    == (not neighbors.is_empty()
+      and every other in neighbors { slots[at].run.bytes + slots[other].run.bytes > spare })
+
+  room = spare - slots[at].run.bytes
+  slots.size > 1
+    and (at == 0 or slots[at - 1].run.bytes > room)
+    and (at == slots.size - 1 or slots[at + 1].run.bytes > room)
+}
+
+// How many of a level's runs are stuck, and how many of the others are in no merge.
+pub data Census { stuck: Size, idle_loose: Size }
+
+pub fn census(slots: [Slot], spare: Size) -> Census {
+  claim result.stuck == range_list(0, slots.size).count(at => is_stuck(slots, at, spare))
+  claim result.idle_loose
+    == range_list(0, slots.size).count(at => slots[at].is_idle() and not is_stuck(slots, at, spare))
+
+  spec idle = slots.count(slot => slot.is_idle())
+  claim idle - result.stuck <= result.idle_loose <= min(idle, slots.size - result.stuck)
+
+  var stuck = 0, idle_loose = 0
+  for at, slot in slots {
+    invariant stuck == range_list(0, at).count(done => is_stuck(slots, done, spare))
+    invariant idle_loose
+      == range_list(0, at).count(done => slots[done].is_idle() and not is_stuck(slots, done, spare))
+
+    invariant idle_loose <= slots[..at].count(done => done.is_idle()) <= idle_loose + stuck <= at
+
+    if is_stuck(slots, at, spare) { stuck += 1 } else if slot.is_idle() { idle_loose += 1 }
+  }
+
+  Census { stuck, idle_loose }
+}
+
 // Chooses what to merge, given just this level's runs and the bytes that the merge may use.
 //
 // It starts from the two newest runs that fit, and takes older ones until it has as many as are
@@ -105,6 +145,60 @@ pub fn Level.choose(self, slots: [Slot], room: Size, wanted: Int = 2) -> Span? {
   Span { start, end: newest + 1 }
 }
 
+// Chooses what to merge in a level that has stuck runs, and is otherwise like choose.
+//
+// A merge that ran out of room on its way back from the newest run would strand the older ones
+// behind its output. So this starts from the two oldest runs that fit, and takes all that it can.
+// Only if that reaches the newest run is there room to leave some for later.
+pub fn Level.choose_among_stuck(self, slots: [Slot], room: Size, wanted: Int) -> Span? {
+  claim if result is some(span) {
+    span.start + 2 <= span.end <= slots.size
+      and (every at in span.start..span.end { slots[at].is_idle() })
+      and slots[span.start..span.end].sum(slot => slot.run.bytes) <= room
+  }
+
+  claim if result is some(span) and span.size() < wanted and span.start > 0 {
+    not slots[span.start - 1].is_idle()
+      or slots[span.start - 1..span.end].sum(slot => slot.run.bytes) > room
+  }
+
+  claim if result is some(span) and span.start > 0 and pair_fits(slots, span.start, room) {
+    slots[span.start - 1..span.end].sum(slot => slot.run.bytes) <= room
+  }
+
+  claim if result is none {
+    every at in 1..slots.size { not pair_fits(slots, at, room) }
+  }
+
+  oldest = try oldest_pair(slots, room)
+  span = longest_merge(slots, oldest - 1, room)
+  if span.end < slots.size { return span }
+  chosen = try @choose(slots[span.start..], room, wanted)
+  Span { start: span.start + chosen.start, end: span.start + chosen.end }
+}
+
+// Returns as many free runs as fit, from this one on toward the newest.
+fn longest_merge(slots: [Slot], start: Size, room: Size) -> Span {
+  require start <= slots.size
+  claim result.start == start and result.end <= slots.size
+  claim every at in start..result.end { slots[at].is_idle() }
+  claim slots[start..result.end].sum(slot => slot.run.bytes) <= room
+  claim if result.end < slots.size and slots[result.end].is_idle() {
+    slots[start..result.end + 1].sum(slot => slot.run.bytes) > room
+  }
+
+  var end = start, taken = 0
+  while end < slots.size and slots[end].is_idle() and slots[end].run.bytes <= room - taken {
+    invariant taken == slots[start..end].sum(slot => slot.run.bytes) and taken <= room
+    decreases slots.size - end
+
+    taken += slots[end].run.bytes
+    end += 1
+  }
+
+  Span { start, end }
+}
+
 // Returns the position of the newest run that can be merged with the one before it.
 fn newest_pair(slots: [Slot], room: Size) -> Size? {
   claim if result is some(at) { 1 <= at < slots.size and pair_fits(slots, at, room) }
@@ -113,6 +207,18 @@ fn newest_pair(slots: [Slot], room: Size) -> Size? {
   }
 
   for at in reverse 1..slots.size {
+    if pair_fits(slots, at, room) { return at }
+  }
+
+  none
+}
+
+// Returns the position of the oldest run that can be merged with the one before it.
+fn oldest_pair(slots: [Slot], room: Size) -> Size? {
+  claim if result is some(at) { 1 <= at < slots.size and pair_fits(slots, at, room) }
+  claim every at in 1..(result else slots.size) { not pair_fits(slots, at, room) }
+
+  for at in 1..slots.size {
     if pair_fits(slots, at, room) { return at }
   }
 

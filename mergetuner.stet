@@ -53,11 +53,12 @@ pub data Forecast {
 
 pub data LevelStatus {
   runs: Size,
-  // The limit that's in force, and the one that it's moving toward.
+  // The limit that's in force, and the one that it's moving toward. Stuck runs can keep the limit
+  // above the target, but the level's other runs still follow the target.
   limit: Size,
   target: Size,
-  // The level is over its limit, but no merge of it can start. It needs more spare space, or for
-  // other merges to finish.
+  // The level is over its limit, counting its stuck runs, but has no merge to start. It needs more
+  // spare space, or for other merges to finish.
   is_blocked: Bool,
 }
 
@@ -332,8 +333,10 @@ fn Tuner.plan(self, choices: [Choices]) -> Plan {
 
 // Whether each limit has reached its target, or has fallen as far as its level's runs let it.
 spec fn Tuner.is_retuned(self) -> Bool {
-  every status in @levels() {
-    status.limit == status.target or status.target < status.limit <= status.runs
+  every at, status in @levels() {
+    loose_limit = @schedule.limits[at].loose_in_force
+    (status.limit == status.target or status.target < status.limit <= status.runs)
+      and (loose_limit == status.target or status.target < loose_limit <= @schedule.count_loose(at))
   }
 }
 

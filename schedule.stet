@@ -1,6 +1,6 @@
 // Keeps track of the runs and the unfinished merges, and says which merge is due. The rules that
 // keep a store safe are all here, and hold whichever limits the cost model picks.
-import ./levels { Level, covers_every_size }
+import ./levels { Census, Level, census, covers_every_size }
 import ./runs { MergeId, Run, Slot, Span }
 
 // How many runs a level may hold without a merge coming due.
@@ -8,7 +8,13 @@ pub type Limit = Size where it >= 1
 
 // A level's limit decides when a merge is due, and its goal is how few runs that merge should
 // leave. Without a goal, a level whose newest run never grows would keep its older runs for ever.
-pub data LevelLimit { in_force: Limit, goal: Limit }
+//
+// Stuck runs never leave, so they'd keep that limit from falling, and the level over it. The loose
+// runs have a limit and a goal of their own, which move in the same way but don't count stuck runs.
+// The first two are kept as well, for when more space frees them: a limit that had fallen below
+// their number could then start a rewrite of the whole store.
+pub data LevelLimit { in_force: Limit, goal: Limit, loose_in_force: Limit, loose_goal: Limit }
+  where loose_in_force <= in_force
 
 // A merge to perform. Its runs are adjacent in age, and are listed oldest first.
 pub data Merge { id: MergeId, level: Size, runs: List<Run> }
@@ -85,10 +91,11 @@ pub spec fn Schedule.with_limits(self, limits: [LevelLimit]) -> Schedule {
   Schedule { ..self, limits }
 }
 
-// Whether each limit is at least what it was, or else high enough for all the runs in its level.
+// Whether each limit is at least what it was, or else high enough for all the runs that it counts.
 pub spec fn Schedule.keeps_room_of(self, before: [LevelLimit]) -> Bool {
   before.size == @limits.size and every level, limit in @limits {
     limit.in_force >= min(before[level].in_force, @levels[level].span(@slots).size())
+      and limit.loose_in_force >= min(before[level].loose_in_force, @count_loose(level))
   }
 }
 
@@ -96,7 +103,8 @@ pub fn Schedule.new(take levels: List<Level>, limit: Limit, spare: Size) -> Sche
   proved require covers_every_size(levels)
   claim result.slots.is_empty() and result.spare == spare
 
-  limits = List.filled(levels.size, LevelLimit { in_force: limit, goal: limit })
+  first = LevelLimit { in_force: limit, goal: limit, loose_in_force: limit, loose_goal: limit }
+  limits = List.filled(levels.size, first)
   Schedule { levels, limits, slots: [], spare, merges_started: 0 }
 }
 
@@ -157,7 +165,8 @@ pub fn Schedule.restore(edit self, existing: [Run]) fails Refusal {
   @slots = existing.map(run => Slot { run })
   @limits = List.filled_by(@limits.size, level => {
     limit = @limits[level]
-    LevelLimit { ..limit, in_force: max(limit.in_force, @levels[level].span(@slots).size()) }
+    in_force: Limit = max(limit.in_force, @levels[level].span(@slots).size())
+    LevelLimit { ..limit, in_force, loose_in_force: in_force }
   })
 }
 
@@ -204,6 +213,32 @@ proof fn counts_idle_in_span(level: Level, slots: [Slot], span: Span, end: Int) 
   if end > 0 { counts_idle_in_span(level, slots, span, end - 1) }
 }
 
+pub fn Schedule.census_of(self, level: Size) -> Census {
+  require level < @levels.size
+  claim @idle_runs_in(level) - result.stuck <= result.idle_loose <= @idle_runs_in(level)
+  claim result.idle_loose + result.stuck <= @levels[level].span(@slots).size()
+
+  span = @levels[level].span(@slots)
+  proof counts_idle_in_span(@levels[level], @slots, span, @slots.size)
+  census(@slots[span.start..span.end], @spare)
+}
+
+// Counts a level's runs that aren't stuck, including those that are being merged.
+pub fn Schedule.count_loose(self, level: Size) -> Size {
+  require level < @levels.size
+
+  @levels[level].span(@slots).size() - @census_of(level).stuck
+}
+
+// Says whether a level is over its limit, and its loose runs are over theirs.
+pub fn Schedule.needs_merge(self, level: Size) -> Bool {
+  require level < @levels.size
+  claim if @census_of(level).idle_loose > @limits[level].in_force { result }
+  claim if @census_of(level).stuck == 0 { result == @is_over_limit(level) }
+
+  @is_over_limit(level) and @census_of(level).idle_loose > @limits[level].loose_in_force
+}
+
 // Returns the runs that a level is due to merge, if there's room to merge any.
 pub fn Schedule.due_in(self, level: Size) -> Span? {
   require level < @levels.size
@@ -214,22 +249,44 @@ pub fn Schedule.due_in(self, level: Size) -> Span? {
     @is_over_limit(level) and every at in span.start..span.end { @levels[level].holds(@slots, at) }
   }
 
-  // A level that's over its limit only goes without a merge if no two of its runs can be merged.
+  // Stuck runs don't bring on a merge of the others.
+  spec counted = @census_of(level)
+  claim if result is not none { counted.idle_loose > @limits[level].loose_in_force }
+
+  // A level that's over its limit, not counting its stuck runs, only goes without a merge if no two
+  // of its runs can be merged.
   spec held = @levels[level].span(@slots)
-  claim if result is none and @is_over_limit(level) {
+  claim if result is none
+      and (counted.idle_loose > @limits[level].in_force or @needs_merge(level)) {
     every at in held.start..held.end - 1 { not @can_merge(Span { start: at, end: at + 2 }) }
   }
 
   // A merge only leaves its level above its goal if it can't take the next older run as well.
+  spec goal = if counted.stuck == 0 { @limits[level].goal } else { @limits[level].loose_goal }
   claim if result is some(span) and span.start > held.start {
-    @idle_runs_in(level) - span.size() + 1 <= @limits[level].goal
+    counted.idle_loose - span.size() + 1 <= goal
       or not @can_merge(Span { start: span.start - 1, end: span.end })
   }
 
-  if not @is_over_limit(level) { return none }
+  // Among stuck runs, a merge doesn't strand the run before it. If that one could have been merged
+  // with the merge's oldest run, there's room to merge it with all of them.
+  claim if result is some(span) and span.start > held.start and counted.stuck > 0 {
+    @can_merge(Span { start: span.start - 1, end: span.end })
+      or not @can_merge(Span { start: span.start - 1, end: span.start + 1 })
+  }
+
+  if not @needs_merge(level) { return none }
   span = @levels[level].span(@slots)
-  wanted = @count_idle(level) - @limits[level].goal + 1
-  chosen = try @levels[level].choose(@slots[span.start..span.end], @spare - @reserved(), wanted)
+  runs = @slots[span.start..span.end]
+  room: Size = @spare - @reserved()
+  limit = @limits[level]
+  Census { stuck, idle_loose } = @census_of(level)
+  chosen = try if stuck == 0 {
+    @levels[level].choose(runs, room, idle_loose - limit.goal + 1)
+  } else {
+    @levels[level].choose_among_stuck(runs, room, idle_loose - limit.loose_goal + 1)
+  }
+
   Span { start: span.start + chosen.start, end: span.start + chosen.end }
 }
 
@@ -394,9 +451,16 @@ pub fn Schedule.move_limits(edit self, targets: [Limit]) {
         <= min((old @limits)[level].in_force, @levels[level].span(@slots).size())
   }
 
+  // So does the limit on its loose runs, however many others are stuck.
+  claim every level, target in targets {
+    @limits[level].loose_in_force == target
+      or target < @limits[level].loose_in_force <= @count_loose(level)
+  }
+
   // The target becomes the goal, except where that would change a merge that's already due.
   claim every level, target in targets {
-    @limits[level].goal == target or (old self).is_over_limit(level)
+    (@limits[level].goal == target or (old self).is_over_limit(level))
+      and (@limits[level].loose_goal == target or (old self).needs_merge(level))
   }
 
   @limits = List.filled_by(@limits.size, level => {
@@ -405,6 +469,8 @@ pub fn Schedule.move_limits(edit self, targets: [Limit]) {
     LevelLimit {
       in_force: toward(target, limit.in_force, @levels[level].span(@slots).size()),
       goal: if @is_over_limit(level) { limit.goal } else { target },
+      loose_in_force: toward(target, limit.loose_in_force, @count_loose(level)),
+      loose_goal: if @needs_merge(level) { limit.loose_goal } else { target },
     }
   })
 }

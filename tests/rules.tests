@@ -129,13 +129,19 @@ fn Store.idle(self, level: Int) -> List<Int> {
   @held(level).filter(at => not @is_merging(@tables[at].run()))
 }
 
-fn Store.is_stuck(self, at: Int) -> Bool {
-  neighbors = @held(@level_of(at)).filter(other => (other - at).abs() == 1)
-  not neighbors.is_empty()
-    and neighbors.all(other => @tables[at].values.size + @tables[other].values.size > @spare)
+// Returns the runs of a level that aren't stuck.
+fn Store.loose(self, level: Int) -> List<Int> {
+  held = @held(level)
+  held.filter(at => {
+    neighbors = [at - 1, at + 1].filter(other => held.has(other))
+    neighbors.is_empty()
+      or neighbors.any(other => @tables[at].values.size + @tables[other].values.size <= @spare)
+  })
 }
 
-fn Store.count_loose(self, positions: [Int]) -> Int { positions.count(at => not @is_stuck(at)) }
+fn Store.count_idle_loose(self, level: Int) -> Int {
+  @loose(level).count(at => not @is_merging(@tables[at].run()))
+}
 
 fn Store.has_room_to_merge(self, level: Int) -> Bool {
   idle = @idle(level)
@@ -149,16 +155,15 @@ fn Store.expect_nothing_to_merge(self) {
   for level, status in @tuner.levels() {
     expect status.runs == @held(level).size
     expect status.is_blocked == (@idle(level).size > status.limit)
-    expect not (@count_loose(@idle(level)) > status.limit and @has_room_to_merge(level))
+    expect not (@count_idle_loose(level) > status.limit and @has_room_to_merge(level))
   }
 }
 
 // The limits of the levels that are in use may now move, but not to below the runs that they hold.
 fn Store.allow_retuning(edit self) {
   for level in 0..=@level_of(0) {
-    held = @held(level)
-    @bounds[level] = @bounds[level].retuned(@policy, held.size)
-    @loose_bounds[level] = @loose_bounds[level].retuned(@policy, @count_loose(held))
+    @bounds[level] = @bounds[level].retuned(@policy, @held(level).size)
+    @loose_bounds[level] = @loose_bounds[level].retuned(@policy, @loose(level).size)
   }
 }
 
@@ -179,13 +184,13 @@ fn Store.check_next_merge(edit self) {
     start = @position(merge)
     expect @level_of(start) == merge.level and @level_of(start + merge.runs.size - 1) == merge.level
     expect @idle(merge.level).size > @bounds[merge.level].least
-    expect @count_loose(@idle(merge.level)) > @loose_bounds[merge.level].least
+    expect @count_idle_loose(merge.level) > @loose_bounds[merge.level].least
   }
 
   for passed_over in 0..(next?.level else level_count) {
     if not @has_room_to_merge(passed_over) { continue }
     idle = @idle(passed_over).size
-    loose = @count_loose(@idle(passed_over))
+    loose = @count_idle_loose(passed_over)
     expect idle <= @bounds[passed_over].most or loose <= @loose_bounds[passed_over].most
 
     // Whichever of the two limits held the merge back, the reported one is at least this.

@@ -79,7 +79,15 @@ test "a level that has outgrown the spare space follows the workload in both dir
     expect store.sizes().last_items(2).sum() > 7000
   }
 
-  expect store.work(writing, 700) <= 1.3
+  // Each of these reports is a half-life, so the scans are soon forgotten.
+  var busy = copy store
+  expect busy.work(Operations { writes: 1000 }, 700) <= 1.3
+
+  // At ten writes a flush, it takes 700 flushes for the target itself to come back.
+  _ = store.work(writing, 300)
+  expect store.tuner.levels()[0].target == 1
+  _ = store.work(writing, 400)
+  expect store.tuner.levels()[0].target == 7 and store.work(writing, 700) <= 1.3
 }
 
 test "rewriting stays low with room for many flushes, in a higher level or at a large fanout" {
