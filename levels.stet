@@ -7,6 +7,10 @@ pub type Fanout = Int where 2 <= it <= 64
 
 pub type FlushBytes = Size where it >= 1
 
+// A merge takes few of a level's loose runs if there are more than this many times as many. At 2,
+// middling limits would leave more stuck runs than high ones, though they're picked for more reads.
+const few_runs_factor = 3
+
 // A level is for runs of at least floor bytes, and fewer than ceiling.
 pub data Level { floor: Size, ceiling: Int } where floor < ceiling
 
@@ -128,6 +132,8 @@ pub fn Level.choose(self, slots: [Slot], room: Size, wanted: Int = 2) -> Span? {
     every at in 1..slots.size { not pair_fits(slots, at, room) }
   }
 
+  claim if slots.size >= 2 and pair_fits(slots, slots.size - 1, room) { result?.end == slots.size }
+
   newest = try newest_pair(slots, room)
   is_full = total_bytes(slots.filter(slot => slot.is_idle())) >= @ceiling
   var start = newest - 1, taken = slots[newest - 1].run.bytes + slots[newest].run.bytes
@@ -150,7 +156,13 @@ pub fn Level.choose(self, slots: [Slot], room: Size, wanted: Int = 2) -> Span? {
 // A merge that ran out of room on its way back from the newest run would strand the older ones
 // behind its output. So this starts from the two oldest runs that fit, and takes all that it can.
 // Only if that reaches the newest run is there room to leave some for later.
-pub fn Level.choose_among_stuck(self, slots: [Slot], room: Size, wanted: Int) -> Span? {
+pub fn Level.choose_among_stuck(
+  self,
+  slots: [Slot],
+  spare: Size,
+  room: Size,
+  wanted: Int,
+) -> Span? {
   claim if result is some(span) {
     span.start + 2 <= span.end <= slots.size
       and (every at in span.start..span.end { slots[at].is_idle() })
@@ -163,7 +175,32 @@ pub fn Level.choose_among_stuck(self, slots: [Slot], room: Size, wanted: Int) ->
   }
 
   claim if result is some(span) and span.start > 0 and pair_fits(slots, span.start, room) {
-    slots[span.start - 1..span.end].sum(slot => slot.run.bytes) <= room
+    2 * slots[span.start - 1].run.bytes > spare
+      or slots[span.start - 1..span.end].sum(slot => slot.run.bytes) <= room
+  }
+
+  claim if result is none {
+    every at in 1..slots.size { not pair_fits(slots, at, room) }
+  }
+
+  span = try oldest_merge(slots, spare, room)
+  if span.end < slots.size { return span }
+  prove pair_fits(slots[span.start..], span.size() - 1, room)
+  chosen = try @choose(slots[span.start..], room, wanted)
+  Span { start: span.start + chosen.start, end: span.start + chosen.end }
+}
+
+// Returns the longest merge from the oldest run that can be merged, or else from the one after it.
+fn oldest_merge(slots: [Slot], spare: Size, room: Size) -> Span? {
+  claim if result is some(span) {
+    span.start + 2 <= span.end <= slots.size
+      and (every at in span.start..span.end { slots[at].is_idle() })
+      and slots[span.start..span.end].sum(slot => slot.run.bytes) <= room
+  }
+
+  claim if result is some(span) and span.start > 0 and pair_fits(slots, span.start, room) {
+    2 * slots[span.start - 1].run.bytes > spare
+      and slots[span.start - 1..span.end].sum(slot => slot.run.bytes) > room
   }
 
   claim if result is none {
@@ -172,9 +209,16 @@ pub fn Level.choose_among_stuck(self, slots: [Slot], room: Size, wanted: Int) ->
 
   oldest = try oldest_pair(slots, room)
   span = longest_merge(slots, oldest - 1, room)
-  if span.end < slots.size { return span }
-  chosen = try @choose(slots[span.start..], room, wanted)
-  Span { start: span.start + chosen.start, end: span.start + chosen.end }
+
+  // Overwrites can keep a large run from ever becoming stuck, and it would be rewritten for every
+  // flush or two. So it's left out if it only has room for a few of the runs that have collected.
+  is_large = 2 * slots[span.start].run.bytes > spare
+  if is_large and few_runs_factor * span.size() < census(slots, spare).idle_loose {
+    without_it = longest_merge(slots, oldest, room)
+    if without_it.size() > span.size() { return without_it }
+  }
+
+  span
 }
 
 // Returns as many free runs as fit, from this one on toward the newest.
@@ -202,9 +246,7 @@ fn longest_merge(slots: [Slot], start: Size, room: Size) -> Span {
 // Returns the position of the newest run that can be merged with the one before it.
 fn newest_pair(slots: [Slot], room: Size) -> Size? {
   claim if result is some(at) { 1 <= at < slots.size and pair_fits(slots, at, room) }
-  claim if result is none {
-    every at in 1..slots.size { not pair_fits(slots, at, room) }
-  }
+  claim every at in (result else 0) + 1..slots.size { not pair_fits(slots, at, room) }
 
   for at in reverse 1..slots.size {
     if pair_fits(slots, at, room) { return at }

@@ -61,3 +61,29 @@ test "a level of the largest runs doesn't overflow" {
   expect chosen(List.filled(300, Size(largest_size)), largest_size) is none
   expect chosen(List.filled(300, Size(largest_size)) + [1, 1], largest_size) == (300, 302)
 }
+
+// The spare space is 70 bytes, and every case begins with a stuck run.
+fn chosen_among_stuck(sizes: [Size], room: Size, wanted: Int) -> (Int, Int)? {
+  first_level.choose_among_stuck(idle(sizes), 70, room, wanted).map(span => (span.start, span.end))
+}
+
+test chosen_among_stuck {
+  [70, 10], 70, 2                         => none
+  [70, 20, 20, 20, 20], 70, 2             => (1, 4)
+  [70, 20, 20, 20, 20], 59, 2             => (1, 3)
+  [70, 10, 10, 70, 10, 10, 10], 70, 2     => (1, 3)
+  [70, 21, 10, 10], 70, 2                 => (2, 4)  // Stuck runs don't make the level full.
+  [70, 21, 10, 10], 70, 3                 => (1, 4)
+  [70, 60, 10, 10, 10, 10, 10], 70, 2     => (1, 3)
+  [70, 60, 10, 10, 10, 10, 10, 10], 70, 2 => (2, 8)  // The 60 only has room for a few.
+  [70, 35, 35, 1, 1, 1, 1, 1], 70, 2      => (1, 3)  // A small run is never left out.
+  [70, 60, 10, 60, 1, 1, 1, 1], 70, 2     => (1, 3)  // Leaving out the 60 would gain nothing.
+}
+
+test "a run is stuck if it has neighbors, and fits with none of them" {
+  expect census(idle([99]), 70) == Census { stuck: 0, idle_loose: 1 }
+  expect census(idle([35, 35, 36, 35]), 70) == Census { stuck: 2, idle_loose: 2 }
+  var slots = idle([10, 10, 10])
+  for edit slot in slots[..2] { slot.merge = MergeId(0) }
+  expect census(slots, 20) == Census { stuck: 0, idle_loose: 1 }
+}

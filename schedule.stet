@@ -268,10 +268,11 @@ pub fn Schedule.due_in(self, level: Size) -> Span? {
       or not @can_merge(Span { start: span.start - 1, end: span.end })
   }
 
-  // Among stuck runs, a merge doesn't strand the run before it. If that one could have been merged
-  // with the merge's oldest run, there's room to merge it with all of them.
+  // Among stuck runs, a merge doesn't strand a small run behind it. If that one could have been
+  // merged with the merge's oldest run, there's room to merge it with all of them.
   claim if result is some(span) and span.start > held.start and counted.stuck > 0 {
-    @can_merge(Span { start: span.start - 1, end: span.end })
+    2 * @slots[span.start - 1].run.bytes > @spare
+      or @can_merge(Span { start: span.start - 1, end: span.end })
       or not @can_merge(Span { start: span.start - 1, end: span.start + 1 })
   }
 
@@ -284,7 +285,7 @@ pub fn Schedule.due_in(self, level: Size) -> Span? {
   chosen = try if stuck == 0 {
     @levels[level].choose(runs, room, idle_loose - limit.goal + 1)
   } else {
-    @levels[level].choose_among_stuck(runs, room, idle_loose - limit.loose_goal + 1)
+    @levels[level].choose_among_stuck(runs, @spare, room, idle_loose - limit.loose_goal + 1)
   }
 
   Span { start: span.start + chosen.start, end: span.start + chosen.end }

@@ -13,8 +13,8 @@ fn fixed(limit: AllowedLimit, spare_bytes: Size) -> Options {
   Options { ..with_spare(spare_bytes), lowest_limit: limit, highest_limit: limit }
 }
 
-// Its merges finish at once, with nothing overwritten.
-type Store { tuner: Tuner, next_id: Int }
+// Its merges finish at once. Nothing is overwritten until a run has every key.
+type Store { tuner: Tuner, next_id: Int, bytes_of_all_keys: Size = 1_000_000_000 }
 
 fn Store.open(options: Options, sizes: [Size] = []) -> Store {
   existing = List.filled_by(sizes.size, id => Run { id, bytes: sizes[id] })
@@ -32,7 +32,8 @@ fn Store.flush(edit self, done: Operations = Operations {}) -> List<Merge> {
   @tuner.observe(done)
   @tuner.add_run(@new_run(1000))
   while @tuner.start_merge() is some(merge) {
-    @tuner.finish_merge(merge.id, @new_run(merge.runs.sum(run => run.bytes)))
+    bytes = min(merge.runs.sum(run => run.bytes), @bytes_of_all_keys)
+    @tuner.finish_merge(merge.id, @new_run(bytes))
     merges.push(merge)
   }
 
@@ -148,4 +149,12 @@ test "with any space, more reads mean fewer runs and more writes mean less rewri
   }
 
   expect more_runs > 2 * room and less_rewriting > 0.0
+}
+
+test "a run that overwrites keep from becoming stuck isn't rewritten for every flush" {
+  room: Room = each(4, 7, 20, 63)
+  var store =
+    Store.open(Options { ..with_spare(room * 1000), fanout: 64 }, [room * 1000, room * 1000])
+  store.bytes_of_all_keys = room * 1000 - 1000
+  expect store.work(writing, 5 * room + 20) <= 3.0
 }
