@@ -91,6 +91,21 @@ test "a level that has outgrown the spare space follows the workload in both dir
   expect store.tuner.levels()[0].target == 7 and store.work(writing, 700) <= 1.3
 }
 
+test "the tuned forecast includes the stuck runs" {
+  var store = Store.open(with_spare(7000))
+  _ = store.work(writing, 700)
+  tuned = store.tuner.forecast().tuned
+  expect 90.0 <= tuned.runs <= 115.0
+  expect (tuned.lookup, tuned.scan) == (50.0 + 2.0 * tuned.runs, 100.0 + 50.0 * tuned.runs)
+}
+
+test "the cost of a write now follows the loose runs' limit, when stuck runs hold the other up" {
+  var store = Store.open(with_spare(7000))
+  _ = store.work(writing, 70)
+  _ = store.work(scanning, 70)
+  expect store.tuner.levels()[0].limit == 7 and store.tuner.forecast().now.rewrites == 4.375
+}
+
 test "rewriting stays low with room for many flushes, in a higher level or at a large fanout" {
   (options, most) =
     each((with_spare(60_000), 2.2), (Options { ..with_spare(63_000), fanout: 64 }, 4.0))
