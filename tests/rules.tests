@@ -205,6 +205,14 @@ fn Store.check_reported_limits(self) {
   }
 }
 
+// No limit gets rid of a stuck run, so each one is on top of what ample space would lead to.
+fn Store.check_forecast(self) {
+  var ample = copy @tuner
+  ample.set_spare_bytes(1_000_000)
+  stuck = @tables.size - [0, 1, 2].sum(level => @loose(level).size)
+  expect @tuner.forecast().tuned.runs == ample.forecast().tuned.runs + F64(stuck)
+}
+
 fn Store.finish(edit self, merge: Merge) {
   start = @position(merge)
   var output = @new_table()
@@ -281,6 +289,8 @@ test "the rules hold whatever the store reports" (policy: Policy, steps: List<St
   for at, step in steps {
     for each_step in [:flush(at * 7 % 40, 2), :start, step] { store.apply(each_step) }
   }
+
+  store.check_forecast()
 }
 
 test "the rules hold through a long life, with merges that overlap in time" {
@@ -299,6 +309,7 @@ test "the rules hold through a long life, with merges that overlap in time" {
       else => :reopen
     })
 
+    if pick < 32 { store.check_forecast() }
     most_at_once = max(most_at_once, store.merges.size)
   }
 
