@@ -36,5 +36,5 @@ A run is *stuck* when it has a neighbor in its level, and wouldn't fit in the wh
 - Under writes, a level collects about as many runs as `highest_limit` allows, even above the fanout, where fewer would fill it. So a merge's output may skip a level.
 - An opened store's limits start as high as the runs that each level holds, even above `highest_limit`.
 - What the tuner has learned isn't saved, and is learned again after `open`.
-- The `tuned` forecast, and the cost of a write `now`, assume that merges have room and keep up. While the store is growing, the cost of a write includes merges that are still to come.
+- The `tuned` forecast, and the cost of a write `now`, assume that merges have room and keep up. The `tuned` forecast adds the runs that are stuck now, but none that will be, and the cost of a write `now` uses the loose runs' limit in a level that has stuck ones. While the store is growing, the cost of a write includes merges that are still to come.
 - For flushes of less than 1/256 of level 0's size, the forecast of rewriting is rough. It's lowest for high limits, and when many writes are overwritten.

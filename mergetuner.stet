@@ -48,6 +48,7 @@ pub data Forecast {
   // Reads with the runs that the store has now, and writes under the limits that are in force.
   now: Costs,
   // The long-run averages once every level has reached its target, if merges have room and keep up.
+  // The runs that are stuck now, for lack of spare space, are added to those.
   tuned: Costs,
 }
 
@@ -255,15 +256,23 @@ pub fn Tuner.set_spare_bytes(edit self, bytes: Size) fails Refusal {
 pub fn Tuner.forecast(self) -> Forecast {
   var choices = @choices()
   tuned = @plan(choices)
+  var stuck_runs = 0.0
   for at in 0..choices.size {
-    limit = @schedule.limits[at].in_force
+    stuck = @schedule.census_of(at).stuck
+    stuck_runs += F64(stuck)
+    limit = if stuck == 0 {
+      @schedule.limits[at].in_force
+    } else {
+      @schedule.limits[at].loose_in_force
+    }
+
     choices[at] = Choices { ..choices[at], lowest: limit, highest: limit }
   }
 
   Forecast {
     mix: @model.measured_mix(),
     now: @model.costs(@plan(choices).rewrites, F64(@schedule.slots.size)),
-    tuned: @model.costs(tuned.rewrites, tuned.runs),
+    tuned: @model.costs(tuned.rewrites, tuned.runs + stuck_runs),
   }
 }
 
