@@ -167,6 +167,32 @@ test "the forecast shows what the new limits will cost and save" {
   expect tuned.write > now.write and tuned.lookup < now.lookup
 }
 
+test "the cost of a write now is for the limit in force, and not for its target" {
+  var tuner = Tuner.new(Options { ..small, half_life: 1000 })
+  _ = tuner.work(Operations {}, 0, 6)
+  _ = tuner.work(scanning, 6, 1)
+  expect tuner.levels().map(level => (level.limit, level.target)) == [(7, 1)]
+  expect (tuner.forecast().now.rewrites, tuner.forecast().tuned.rewrites) == (1.0, 4.375)
+}
+
+test "whatever the limit has come down to, a write now costs what it would with that limit fixed" {
+  limit: AllowedLimit = each(1..=7)
+  var tuner = Tuner.new(small)
+  _ = tuner.work(writing, 0, limit - 1)
+  _ = tuner.work(scanning, limit - 1, 1)
+  expect tuner.levels().map(level => (level.limit, level.target)) == [(limit, 1)]
+
+  // This is measured up to the merge that makes a run for level 1.
+  var fixed = Tuner.new(Options { ..small, lowest_limit: limit, highest_limit: limit })
+  var flushes = 0, rewritten = 0
+  while fixed.levels().size == 1 {
+    rewritten += fixed.work(writing, flushes, 1).sum(merge => merge.runs.sum(run => run.bytes))
+    flushes += 1
+  }
+
+  expect tuner.forecast().now.rewrites == F64(rewritten) / F64(flushes * 1000)
+}
+
 test "what's been learned outlasts the reports that teach nothing" {
   var tuner = Tuner.new(small)
   _ = tuner.work(Operations { ..scanning, lookups: 10, lookup_time: 9ms }, 0, 19)

@@ -100,8 +100,10 @@ test "the tuned forecast includes the stuck runs" {
 }
 
 test "the cost of a write now follows the loose runs' limit, when stuck runs hold the other up" {
-  var store = Store.open(with_spare(7000))
-  _ = store.work(writing, 70)
+  var store = Store.open(with_spare(7000), List.filled(7, Size(7000)))
+  _ = store.work(writing, 6)
+  _ = store.flush(scanning)
+  expect store.tuner.levels()[0].target == 1 and store.tuner.forecast().now.rewrites == 1.0
   _ = store.work(scanning, 70)
   expect store.tuner.levels()[0].limit == 7 and store.tuner.forecast().now.rewrites == 4.375
 }
