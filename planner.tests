@@ -138,3 +138,15 @@ test "however small the flushes, the plan is near what the schedule does" (
     expect 0.4 <= picked.rewrites / real[picked.limits[0] - 1].rewrites <= 2.0
   }
 }
+
+// A replay of these runs out of steps before the level fills, and has to estimate the rest.
+test "with up to 50,000 flushes to a level, the forecast of rewriting is near it at every limit" {
+  set_time_limit(120s)
+  flushes: Size = each(12_000, 50_000)
+  limit: Limit = each(1..=8)
+  level = ladder(flushes * 1000 / 8, 8)[0]
+  choices = Choices { level, fanout: 8, overlap: 0.0, lowest: limit, highest: limit }
+  real = scheduled(choices, limit).rewrites
+  expect 0.4 <= plan([choices], 1000, only_writes).rewrites / real <= 2.0
+  if (flushes, limit) == (50_000, 7) { expect real.to_fixed(1) == "40.4" }
+}

@@ -29,3 +29,11 @@ test "the tuner is within 15% of the best fixed limit with flushes of 1/500 of t
     expect tuned <= 1.15 * avoidable_time(fixed)
   }
 }
+
+// planner.tests measures the 40.4, by putting the 50,000 flushes through a schedule.
+test "the forecast of rewriting is near the truth with 50,000 flushes to a level" {
+  var tuner =
+    Tuner.new(Options { ..usual_flush, flush_bytes: 625_000, lowest_limit: 7, highest_limit: 7 })
+  tuner.add_run(Run { id: 0, bytes: 100 })
+  expect 0.4 * 40.4 <= tuner.forecast().tuned.rewrites <= 2.0 * 40.4
+}
