@@ -140,3 +140,36 @@ test "a limit doesn't fall on the strength of a merge that may be canceled" {
   schedule.cancel(merge.id)
   expect schedule.start() is none
 }
+
+test "a target that fell while every run was stuck doesn't make more space start a merge" {
+  var schedule = holding([10, 10, 10], 3, spare: 0)
+  schedule.move_limits([1])
+  schedule.set_spare(10_000)
+  expect schedule.start() is none
+}
+
+test "a target that fell while a level was blocked doesn't make more space merge all of it" {
+  var schedule = holding([40, 10, 1, 1], 3, spare: 0)
+  schedule.move_limits([1])
+  schedule.set_spare(10_000)
+  expect schedule.must_start().ids() == [2, 3]
+}
+
+test "among stuck runs too, a lower target leaves a merge as it is, and the next goes all the way" {
+  var schedule = holding([70, 70, 20, 5, 1, 1], 3, spare: 70)
+  schedule.move_limits([1])
+  merge = schedule.must_start()
+  expect merge.ids() == [4, 5]
+  schedule.finish(merge.id, Run { id: 6, bytes: 1 })
+  schedule.move_limits([1])
+  expect schedule.start() is none
+  schedule.add(Run { id: 7, bytes: 1 })
+  expect schedule.must_start().ids() == [2, 3, 6, 7]
+}
+
+test "among stuck runs, a merge can start beside one that's in progress" {
+  var schedule = holding([70, 70, 20, 20], 1, spare: 70)
+  expect schedule.must_start().ids() == [2, 3]
+  for id in 4..8 { schedule.add(Run { id, bytes: 10 }) }
+  expect schedule.must_start().ids() == [4, 5, 6] and schedule.reserved() == 70
+}
