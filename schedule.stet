@@ -213,10 +213,13 @@ proof fn counts_idle_in_span(level: Level, slots: [Slot], span: Span, end: Int) 
   if end > 0 { counts_idle_in_span(level, slots, span, end - 1) }
 }
 
+// Being stuck goes by the whole spare space, and not by what other merges have left of it.
 pub fn Schedule.census_of(self, level: Size) -> Census {
   require level < @levels.size
+  spec held = @levels[level].span(@slots)
+  claim result == census(@slots[held.start..held.end], @spare)
   claim @idle_runs_in(level) - result.stuck <= result.idle_loose <= @idle_runs_in(level)
-  claim result.idle_loose + result.stuck <= @levels[level].span(@slots).size()
+  claim result.idle_loose + result.stuck <= held.size()
 
   span = @levels[level].span(@slots)
   proof counts_idle_in_span(@levels[level], @slots, span, @slots.size)
@@ -226,6 +229,7 @@ pub fn Schedule.census_of(self, level: Size) -> Census {
 // Counts a level's runs that aren't stuck, including those that are being merged.
 pub fn Schedule.count_loose(self, level: Size) -> Size {
   require level < @levels.size
+  claim result + @census_of(level).stuck == @levels[level].span(@slots).size()
 
   @levels[level].span(@slots).size() - @census_of(level).stuck
 }
