@@ -36,7 +36,7 @@ fn main() {
 | `start_merge()` | Returns the next merge, or none. Call it again to run several at once. |
 | `finish_merge(id, output, time)`, `cancel_merge(id)` | Ends a merge. The output is none if nothing was left, and the time is optional. |
 | `set_spare_bytes(bytes)` | Changes the space that merges may use. It's refused if those in progress need more. |
-| `forecast()` | Predicts microseconds for a write's merging, a lookup and a scan, both `now` and once `tuned`. |
+| `forecast()` | Predicts microseconds for a write's merging, a lookup and a scan, both `now` and once `tuned`. Both count stuck runs. |
 | `levels()` | Gives each level's runs, limit and target, and whether it's blocked for lack of room. |
 | `runs()`, `spare_bytes()`, `reserved_bytes()` | Say what the tuner has been told, and what merges are using. |
 
@@ -51,6 +51,8 @@ fn main() {
 ## How it decides
 A run's size gives its level, and a merge comes due when a level has more runs than its limit. Each level's *target* is the limit with the lowest predicted cost for the recent mix, allowing for the merging that it leaves to the levels above. A limit rises to its target when the next run or finished merge is reported, but it never falls below the number of runs that the level holds. So it only comes down through merges that new runs bring on, and each of those takes enough runs to reach the target, if they're free and fit.
 
+A store that keeps growing outgrows its spare space. A run is *stuck* when it has a neighbor in its level, and wouldn't fit in the whole spare space with any such neighbor. The level's other runs, the *loose* ones, then collect under a second limit that follows the target, and are merged from the oldest on, so that each output is about as large as the space allows. `levels()` gives the limit that counts every run, which stuck ones can keep above the target. A level that's over it and has no merge to start is blocked, which tells you that you need more space. Stuck runs count again as soon as they fit.
+
 The model learns the time that each run adds to a lookup and to a scan, the speed of merges, the bytes in a write, and how much each level loses to overwrites. Until it has a measurement, it uses a guess for a solid-state disk.
 
 demo/store.stet is a toy store to start from, and demo/main.stet takes it through a shifting workload. Its times are simulated:
@@ -62,7 +64,7 @@ demo/store.stet is a toy store to start from, and demo/main.stet takes it throug
     reloading    4.35 s   0.85 s   0.82 s   [7, 7, 7, 7]
     total       46.59 s  49.12 s  39.96 s
 
-With the default options and six levels, `add_run` and `finish_merge` took about 15 µs, and `observe` about 30 ns. The first two took up to a millisecond with flushes far below `flush_bytes`, and a few milliseconds at the largest fanout and limit.
+With the default options and six levels, `add_run` and `finish_merge` took about 15 µs, and `observe` about 30 ns. The first two took up to a millisecond with flushes far below `flush_bytes`, and a few milliseconds at the largest fanout and limit. Their time also grows with the number of runs, to about 0.3 ms for 20,000 stuck ones.
 
 ## What's proved
 These hold for any options and any reports. The tuner can't see your store, so they're about the runs and sizes that you've told it of.
@@ -71,16 +73,18 @@ These hold for any options and any reports. The tuner can't see your store, so t
 - A merge only takes runs that are in no other merge, and keeps them until it's finished or canceled. A tuner never gives two merges the same id.
 - The inputs of the merges in progress never add up to more than the spare space, which only `set_spare_bytes` changes. That a merge needs no more than its inputs hold is assumed.
 - Adding, removing and merging runs changes no other run, and no two runs share an id. A report is refused exactly when it repeats a run's id, names an unknown run or merge, removes a run that's being merged, or cuts the spare space below what's in use. A refused report changes nothing.
-- Each run is in the level of the largest among itself and the newer runs. A merge only starts in a level that has more free runs than its limit, and only takes that level's runs. If a level is over its limit, and two of its adjacent runs are free and fit in the space that's left, there's a merge to start.
-- A merge takes enough runs to bring its level's free runs down to its target, unless the next older run is being merged, doesn't fit or is in another level. That's the last target from before the level went over its limit, or `highest_limit` if it had none.
-- Limits only change in `add_run` and `finish_merge`, and never fall below the number of runs in their level. A merge that's due after any call would also have been due had that call changed no limit. Reporting operations doesn't change the next merge, and a store that has just been opened has none due. Opening raises no limit further than its level's runs need. This is about one call: a lower limit does bring on a merge once its level gains a run, from a flush, a merge or the removal of a newer, larger run.
-- After `add_run` or `finish_merge`, each limit in `levels()` is at its target, or is above it and no higher than its level's number of runs. Targets are within `lowest_limit` and `highest_limit`. Whether they're good targets is only tested.
+- Each run is in the level of the largest among itself and the newer runs. A merge only starts in a level that has more free runs than its limit, and more free loose runs than their own limit, and only takes that level's runs. If a level is over its limit without counting its stuck runs, and two of its adjacent runs are free and fit in the space that's left, there's a merge to start.
+- A merge takes enough runs to bring its level's free loose runs down to its target, unless the next older run is being merged, doesn't fit or is in another level. That's the last target from before the level went over its limit (with stuck runs, over both limits), or `highest_limit` if it had none. That a merge among stuck runs takes the newer ones that fit is only tested.
+- In a level with stuck runs, a merge doesn't strand a small run behind it. If the next older run is at most half the spare space, and could have been merged with the merge's oldest run, it would also fit with all of them. A level with no stuck runs can strand one.
+- Limits only change in `add_run` and `finish_merge`, and never fall below the number of runs in their level, or for the second limit, of loose runs. A merge that's due after any call would also have been due had that call changed no limit. Reporting operations doesn't change the next merge, and a store that has just been opened has none due. Opening raises no limit further than its level's runs need. This is about one call: a lower limit does bring on a merge once its level gains a run, from a flush, a merge or the removal of a newer, larger run. So can more space, or a removal, that frees some of a level's stuck runs.
+- After `add_run` or `finish_merge`, each limit in `levels()` is at its target, or is above it and no higher than its level's number of runs. The same goes for the second limit and the loose runs. Targets are within `lowest_limit` and `highest_limit`. Whether they're good targets is only tested.
 - What's been learned from operations only changes in `observe`, from flushes in `add_run`, and from merges in `finish_merge`. What each of those learns is only tested.
 
 ## What's only tested
 - The rules above about runs, space and limits, end to end, against a store of real values with several merges going at once. It works out from its own records how low and how high each limit can be, and checks the next merge against that after every report.
 - Which of a level's runs a merge takes, beyond the rules above, a merge's `level`, a level's `is_blocked`, and the reason that a refusal gives.
-- That a limit then reaches its target. It only does in a level that goes on gaining runs.
+- That a limit then reaches its target. It only does in a level that goes on gaining runs, and where some are stuck, only the second limit does.
+- What a level that has outgrown the spare space costs. With room for 2 to 63 even flushes, a limit from 1 to 8 and no overwrites, each byte is rewritten at most half a time more than in a level with no stuck runs, and all but the newest few runs are over half the spare space. Heavy scans leave fewer runs than writes alone, and cost more rewriting. With overwrites, a run that stays just short of the spare space can still be rewritten for every flush under a limit of up to 5, and for every two or three under a limit of 6 to 8.
 - The choice of limits. On the toy store, more reads mean fewer runs and more writes mean less rewriting, and the tuner beats every fixed limit on the demo's workload. For steady workloads of writes, lookups and scans, its avoidable cost is this close to that of the best fixed limit from 1 to 8:
 
   | Conditions | Within |
@@ -93,7 +97,7 @@ These hold for any options and any reports. The tuner can't see your store, so t
   | Space for just two runs of level 1 | 35% |
 
   The planner assumes that merges have room and keep up, and plans for the mean flush. It also takes writes to be spread evenly over the keys. Other combinations can be further off: bursts at a fanout of 2 or 3 were up to 22% over, and a few hot keys on top of older data cost up to about 4 times as much as the best fixed limit.
-- The forecasts. On a toy store of steady size, with even flushes, ample space and merges that finish at once, they're within 5% for reads and 20% for writes. With flushes down to 1/500 of the configured size, the forecast of rewriting is between 0.4 and 2 times the truth. Nothing has been measured on a real disk.
+- The forecasts. On a toy store of steady size, with even flushes, ample space and merges that finish at once, they're within 5% for reads and 20% for writes. With flushes down to 1/500 of the configured size, the forecast of rewriting is between 0.4 and 2 times the truth, and with no overwrites it still is at 50,000 flushes to a level. The `tuned` forecast has each run that's stuck now on top of what ample space would lead to, but its cost of a write still assumes that merges have room. Nothing has been measured on a real disk.
 
 ## What's checked at run time
 The ranges of options, sizes and times, where you build the values.
