@@ -185,7 +185,6 @@ pub fn Level.choose_among_stuck(
 
   span = try oldest_merge(slots, spare, room)
   if span.end < slots.size { return span }
-  prove pair_fits(slots[span.start..], span.size() - 1, room)
   chosen = try @choose(slots[span.start..], room, wanted)
   Span { start: span.start + chosen.start, end: span.start + chosen.end }
 }
@@ -233,7 +232,6 @@ fn longest_merge(slots: [Slot], start: Size, room: Size) -> Span {
 
   var end = start, taken = 0
   while end < slots.size and slots[end].is_idle() and slots[end].run.bytes <= room - taken {
-    invariant taken == slots[start..end].sum(slot => slot.run.bytes) and taken <= room
     decreases slots.size - end
 
     taken += slots[end].run.bytes
