@@ -3,7 +3,7 @@
 ## Open questions
 - **How many writes come with each of case 4's last 700 flushes?** The ticket about stuck runs doesn't say. With 1,000 their rewriting is 1.03, within its bound of 1.3. With 10, as earlier in that case, it's 3.0, because the scans take 700 flushes to fade from the measured mix, and the target is still 1 halfway through. The level follows that target, and rewrites each byte once when it's back at 7.
 - **Should a level with no stuck runs avoid stranding one too?** It doesn't, since its merges are to be chosen as before. Its first merge that runs out of room leaves the oldest run behind. That's usually once, but it repeats if the output goes up a level and takes that run along: with room for 8 flushes and a fixed limit of 8, 2,800 flushes left 623 runs where 350 would do. Merging from the oldest there too would mend it.
-- **Under writes, should a run that overwrites keep just short of the spare space be left behind?** It is, at limits of 6 and up (see the other rules), so each byte is rewritten once or twice. But a store whose keys all fit in that run then keeps gaining stuck runs, where rewriting it for every flush would have kept it to a few.
+- **Under writes, should a run that overwrites keep just short of the spare space be left behind?** It is, at limits of 6 and up, if it would be rewritten for every flush (see the other rules). But a store whose keys all fit in that run then keeps gaining stuck runs, where all that rewriting would have kept it to a few.
 
 ## Rules that must always hold
 1. A merge takes two or more runs that are next to each other in age, and its output takes their place, so an old value never hides a newer one.
@@ -28,7 +28,7 @@ A run is *stuck* when it has a neighbor in its level, and wouldn't fit in the wh
 - In a level with no stuck runs, a merge starts from the two newest free runs that fit. It takes older ones until the level would be down to its target, and then each one that it would at least double, or all that fit if the level has enough data to make a run for the next.
 - In a level with stuck runs, a merge starts from the two oldest free runs that fit, and takes as many newer ones as fit. If that would reach the level's newest run, it's chosen from among those as in a level with none. The oldest run is left out if it's more than half of the spare space, the merge would take under a third of the free loose runs, and it takes more without it.
 - A run whose neighbor is being merged isn't stuck if the two would fit. Nor does the space that other merges are using make a run stuck.
-- The limit in `levels()` counts stuck runs, and never falls below them, so that more space alone doesn't start a merge in a level that's within it. Loose runs have a second limit, which isn't reported. A merge is due once the level is over both.
+- The limit in `levels()` counts stuck runs, so they keep it from falling, and more space doesn't start a merge in a level that's within it. Loose runs have a second limit, which isn't reported. A merge is due once the level is over both.
 - While a level is due a merge, a new target doesn't change which runs it takes, though a higher one can call the merge off. Nor does it change the merge that more space would start by freeing all of a blocked level's stuck runs.
 - What a merge loses to overwrites is learned for the level of its largest input.
 - When several levels are due, the lowest goes first. A level with no room for any merge is passed over.

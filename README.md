@@ -84,7 +84,7 @@ These hold for any options and any reports. The tuner can't see your store, so t
 - The rules above about runs, space and limits, end to end, against a store of real values with several merges going at once. It works out from its own records how low and how high each limit can be, and checks the next merge against that after every report.
 - Which of a level's runs a merge takes, beyond the rules above, a merge's `level`, a level's `is_blocked`, and the reason that a refusal gives.
 - That a limit then reaches its target. It only does in a level that goes on gaining runs, and where some are stuck, only the second limit does.
-- What a level that has outgrown the spare space costs. With room for 2 to 63 even flushes, a limit from 1 to 8 and no overwrites, each byte is rewritten at most half a time more than in a level with no stuck runs, and all but the newest few runs are over half the spare space. Heavy scans leave fewer runs than writes alone, and cost more rewriting. With overwrites, a run that stays just short of the spare space can still be rewritten for every flush under a limit of up to 5, and for every two or three under a limit of 6 to 8.
+- What a level that has outgrown the spare space costs. With room for 2 to 63 even flushes, a limit from 1 to 8 and no overwrites, each byte is rewritten at most half a time more than in a level with no stuck runs, and all but the newest few runs are over half the spare space. Heavy scans leave fewer runs than writes alone, and cost more rewriting. With overwrites, a run that stays just short of the spare space can still be rewritten for every flush under a limit of up to 5, and for every second flush under a limit of 6 to 8.
 - The choice of limits. On the toy store, more reads mean fewer runs and more writes mean less rewriting, and the tuner beats every fixed limit on the demo's workload. For steady workloads of writes, lookups and scans, its avoidable cost is this close to that of the best fixed limit from 1 to 8:
 
   | Conditions | Within |
