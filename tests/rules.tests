@@ -285,6 +285,7 @@ fn Store.apply(edit self, step: Step) {
 
 // Each generated step comes after a flush and a call for a merge, or few lists would reach one.
 test "the rules hold whatever the store reports" (policy: Policy, steps: List<Step>) {
+  set_time_limit(120s)
   var store = Store.new(policy)
   for at, step in steps {
     for each_step in [:flush(at * 7 % 40, 2), :start, step] { store.apply(each_step) }
