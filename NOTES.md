@@ -1,9 +1,7 @@
 # Notes
 
 ## Open questions
-- **How many writes come with each of case 4's last 700 flushes?** The ticket about stuck runs doesn't say. With 1,000 their rewriting is 1.03, within its bound of 1.3. With 10, as earlier in that case, it's 3.0, because the scans take 700 flushes to fade from the measured mix, and the target is still 1 halfway through. The level follows that target, and rewrites each byte once when it's back at 7.
-- **Should a level with no stuck runs avoid stranding one too?** It doesn't, since its merges are to be chosen as before. Its first merge that runs out of room leaves the oldest run behind. That's usually once, but it repeats if the output goes up a level and takes that run along: with room for 8 flushes and a fixed limit of 8, 2,800 flushes left 623 runs where 350 would do. Merging from the oldest there too would mend it.
-- **Under writes, should a run that overwrites keep just short of the spare space be left behind?** It is, at limits of 6 and up, if it would be rewritten for every flush (see the other rules). But a store whose keys all fit in that run then keeps gaining stuck runs, where all that rewriting would have kept it to a few.
+None.
 
 ## Rules that must always hold
 1. A merge takes two or more runs that are next to each other in age, and its output takes their place, so an old value never hides a newer one.
@@ -13,20 +11,25 @@
 5. The tuner never loses or invents a run, and a report that it refuses changes nothing.
 6. A level that's over its limit, not counting its stuck runs, gets a merge if there's room for one.
 7. The limits follow my workload: more reads mean fewer runs, and more writes mean less rewriting, also in a level that has outgrown the spare space.
+8. My reads pay for every catch-up merge: the prices of those that I haven't canceled never add up to more than reads have lost to the runs beyond the first.
+9. A catch-up merge never reads more than I offered.
+10. If I never ask for a catch-up merge, tolls change no answer but a preview's.
+
+An *ordinary* merge is one that a level's limit brings due. A *catch-up* merge is one that I ask for, and that reads have earned. Rules 1 to 5 cover both.
 
 A run is *stuck* when it has a neighbor in its level, and wouldn't fit in the whole spare space together with any such neighbor. The others are *loose*.
 
 ## Other rules
 - The spare space is a budget for merges alone, which new runs don't use up. A store whose disk is filling reports a smaller budget. One that's smaller than the merges in progress need is refused, until enough of them are canceled.
 - A merge needs as much space as its inputs hold, from when it starts until it's finished or canceled.
-- Reads alone bring no merge due, so a lower limit has no effect until there are more writes. The same goes for the higher levels of a store whose writes all go to a few hot keys, since no run reaches them.
+- Reads alone bring no ordinary merge due, so a lower limit has no effect until there are more writes. The same goes for the higher levels of a store whose writes all go to a few hot keys, since no run reaches them.
 - A lower limit may lead to a merge of the whole store, but only once a run arrives in that level and puts it over its limit.
 - A run that moves down a level is an arrival. Dropping a large run, or merging it into a small one, moves the older, smaller runs down to the level of their own size. If that puts the level over its limit, it's merged, even with no new writes, and even if it's the whole store.
 - The tuner doesn't try limits just to measure them. It learns what a run costs a read from changes in the number of runs, so a small store that always has one run keeps the guess, and may keep a limit of 1 that it doesn't need.
 - Level 0 is for runs of less than `flush_bytes` × `fanout`. A run that's older than a larger one is in the larger one's level.
 - Runs that are being merged don't count against their level's limit.
-- In a level with no stuck runs, a merge starts from the two newest free runs that fit. It takes older ones until the level would be down to its target, and then each one that it would at least double, or all that fit if the level has enough data to make a run for the next.
-- In a level with stuck runs, a merge starts from the two oldest free runs that fit, and takes as many newer ones as fit. If that would reach the level's newest run, it's chosen from among those as in a level with none. The oldest run is left out if it's more than half of the spare space, the merge would take under a third of the free loose runs, and it takes more without it.
+- In a level with no stuck runs, an ordinary merge starts from the two newest free runs that fit. It takes older ones until the level would be down to its target, and then each one that it would at least double, or all that fit if the level has enough data to make a run for the next. If it runs out of room it may strand a small run behind it, and that can repeat.
+- In a level with stuck runs, an ordinary merge starts from the two oldest free runs that fit, and takes as many newer ones as fit. If that would reach the level's newest run, it's chosen from among those as in a level with none. The oldest run is left out if it's more than half of the spare space, the merge would take under a third of the free loose runs, and it takes more without it. So a run that overwrites keep just short of the spare space may be left behind, and a store of steady size can keep gaining stuck runs.
 - A run whose neighbor is being merged isn't stuck if the two would fit. Nor does the space that other merges are using make a run stuck.
 - The limit in `levels()` counts stuck runs, so they keep it from falling, and more space doesn't start a merge in a level that's within it. Loose runs have a second limit, which isn't reported. A merge is due once the level is over both.
 - While a level is due a merge, a new target doesn't change which runs it takes, though a higher one can call the merge off. Nor does it change the merge that more space would start by freeing all of a blocked level's stuck runs.
@@ -38,5 +41,9 @@ A run is *stuck* when it has a neighbor in its level, and wouldn't fit in the wh
 - Under writes, a level collects about as many runs as `highest_limit` allows, even above the fanout, where fewer would fill it. So a merge's output may skip a level.
 - An opened store's limits start as high as the runs that each level holds, even above `highest_limit`.
 - What the tuner has learned isn't saved, and is learned again after `open`.
-- The `tuned` forecast, and the cost of a write `now`, assume that merges have room and keep up. The `tuned` forecast adds the runs that are stuck now, but none that will be, and the cost of a write `now` uses the loose runs' limit in a level that has stuck ones. While the store is growing, the cost of a write includes merges that are still to come.
+- The `tuned` forecast, and the cost of a write `now`, predict ordinary merges only, and assume that those have room and keep up. The `tuned` forecast adds the runs that are stuck now, but none that will be, and the cost of a write `now` uses the loose runs' limit in a level that has stuck ones. While the store is growing, the cost of a write includes merges that are still to come.
 - For flushes of less than 1/256 of level 0's size, the forecast of rewriting is rough. It's lowest for high limits, and when many writes are overwritten.
+- Each reported lookup or scan adds to the *toll* of every run, even one that's being merged, the time that a run is believed to add to that read once the report has been learned from. A toll starts at zero when its run is added, comes out of a merge or is in a store that's opened. It doesn't fade, and outlasts a canceled merge.
+- Two or more free runs that are adjacent in age have *earned* a merge if their *saving*, the tolls of all but the oldest, is above zero and at least their *price*, which is their bytes times the time that merging a byte is now believed to take.
+- A catch-up merge is the earned one, within the offer and the spare space that's left, whose saving exceeds its price by the most. Ties go to the older start, and then to the longer merge. Limits and targets don't restrict it, and its level is that of its oldest run.
+- There's no catch-up merge while an ordinary one could be started, but a blocked level doesn't hold one up. A preview, or an ask that gets none, changes nothing.
