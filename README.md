@@ -53,6 +53,8 @@ A run's size gives its level, and a merge comes due when a level has more runs t
 
 A store that keeps growing outgrows its spare space. A run is *stuck* when it has a neighbor in its level, and wouldn't fit in the whole spare space with any such neighbor. The level's other runs, the *loose* ones, then collect under a second limit that follows the target, and are merged from the oldest on, so that each output is about as large as the space allows. `levels()` gives the limit that counts every run, which stuck ones can keep above the target. A level that's over it and has no merge to start is blocked, which tells you that you need more space. Stuck runs count again as soon as they fit.
 
+**On too little spare space, even a store of steady size can grow without end,** because the overwritten data in stuck runs is never dropped. With 1.2 times its live data to spare, one store swelled to 20 times that data. With twice its live data to spare, it ended under 5 times.
+
 The model learns the time that each run adds to a lookup and to a scan, the speed of merges, the bytes in a write, and how much each level loses to overwrites. Until it has a measurement, it uses a guess for a solid-state disk.
 
 demo/store.stet is a toy store to start from, and demo/main.stet takes it through a shifting workload. Its times are simulated:
