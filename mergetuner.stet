@@ -11,8 +11,9 @@ must only panic explicitly
 import ./levels { divides_by, ladder }
 import ./model { Model }
 import ./planner { Choices, Plan }
-import ./runs { Slot, largest_size }
+import ./runs { Slot, Span, largest_size }
 import ./schedule { Schedule, has_repeated_id, space_needed }
+import ./tolls { Tolls }
 import ./workload
 
 pub type Run = runs.Run
@@ -63,7 +64,7 @@ pub data LevelStatus {
   is_blocked: Bool,
 }
 
-pub type Tuner { options: Options, schedule: Schedule, model: Model }
+pub type Tuner { options: Options, schedule: Schedule, model: Model, tolls: Tolls }
   // Levels are divided by the sizes that the options give.
   claim divides_by(@schedule.levels, @options.flush_bytes, @options.fanout)
 
@@ -113,6 +114,7 @@ pub fn Tuner.new(options: Options) -> Tuner {
     options,
     schedule: Schedule.new(all_levels, options.highest_limit, options.spare_bytes),
     model: Model.new(options.half_life),
+    tolls: Tolls.new(0),
   }
 }
 
@@ -136,16 +138,19 @@ pub fn Tuner.open(options: Options, existing: [Run]) -> Tuner fails Refusal {
 
   var tuner = Tuner.new(options)
   tuner.schedule.restore(existing)
+  tuner.tolls = Tolls.new(existing.size)
   tuner.retune()
   tuner
 }
 
-// Reports operations. This is cheap, and never makes a merge due. Read times are put down to the
-// runs that the store has now, so report them before each call that changes its runs.
+// Reports operations. This is cheap, and never makes an ordinary merge due. Read times are put down
+// to the runs that the store has now, so report them before each call that changes its runs.
 pub fn Tuner.observe(edit self, done: Operations) {
   claim identical(@schedule, old @schedule)
 
   @model.learn_operations(done, @schedule.slots.size)
+  if done.lookups > 0 { @tolls.charge(done.lookups, @model.lookup_time_per_run()) }
+  if done.scans > 0 { @tolls.charge(done.scans, @model.scan_time_per_run()) }
 }
 
 // Reports a run that's newer than all the others.
@@ -155,6 +160,7 @@ pub fn Tuner.add_run(edit self, run: Run) fails Refusal {
   claim if succeeds { @is_retuned() }
 
   @schedule.add(run)
+  @tolls.add()
   @model.learn_flush(run.bytes)
   @retune()
 }
@@ -214,6 +220,7 @@ pub fn Tuner.finish_merge(edit self, id: MergeId, output: Run?, time: Elapsed? =
   span = @schedule.span_of(id) else fail :unknown_merge(id)
   inputs = copy @schedule.slots[span.start..span.end]
   @schedule.finish(id, output)
+  @tolls.replace(span, has_output: output is not none)
 
   // The inputs' own sizes give the level, since a larger run may have arrived during the merge.
   @model.learn_merge(@schedule.top_level_of(inputs), inputs, output?.bytes else 0, time)
@@ -240,7 +247,8 @@ pub fn Tuner.remove_run(edit self, id: Int) fails Refusal {
     if succeeds and run.id == id { @runs() == (old self).runs().without(at) }
   }
 
-  @schedule.remove(id)
+  at = @schedule.remove(id)
+  @tolls.replace(Span { start: at, end: at + 1 }, has_output: false)
 }
 
 // Changes the space that merges may use. If those in progress need more, cancel some first.

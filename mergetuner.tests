@@ -244,3 +244,23 @@ test "a store can't be opened with the same run twice" {
   run = Run { id: 4, bytes: 1000 }
   expect Tuner.open(small, [run, Run { id: 5, bytes: 1 }, run]) fails :duplicate_run(4)
 }
+
+fn Tuner.toll_micros(self) -> List<F64> { @tolls.by_run().map(toll => tolls.to_micros(toll)) }
+
+test "each run's toll follows it through merges, cancellations and removals" {
+  var tuner = Tuner.open(Options { ..small, highest_limit: 1 }, [Run { id: 0, bytes: 9000 }])
+  tuner.observe(Operations { writes: 7, lookups: 1, scans: 1 })
+  for id in 1..3 { tuner.add_run(Run { id, bytes: 1000 }) }
+  canceled = tuner.start_merge() else panic("no merge was due")
+  tuner.observe(Operations { lookups: 2 })
+  tuner.cancel_merge(canceled.id)
+  expect tuner.toll_micros() == [56.0, 4.0, 4.0]
+
+  merge = tuner.start_merge() else panic("no merge was due")
+  tuner.add_run(Run { id: 3, bytes: 1000 })
+  tuner.observe(Operations { lookups: 1 })
+  tuner.finish_merge(merge.id, Run { id: 1, bytes: 2000 })
+  expect tuner.toll_micros() == [58.0, 0.0, 2.0]
+  tuner.remove_run(1)
+  expect tuner.toll_micros() == [58.0, 2.0]
+}

@@ -126,11 +126,15 @@ pub fn Model.typical_flush(self) -> F64? { @flush_bytes.value() }
 // A level that hasn't been merged yet is taken to have no overwrites.
 pub fn Model.overlap(self, level: Int) -> F64 { @overlap_by_level.get(level)?.value() else 0.0 }
 
+// The time that one run is believed to add to a lookup, and to a scan.
+pub fn Model.lookup_time_per_run(self) -> F64 { @lookups.cost().per_run }
+pub fn Model.scan_time_per_run(self) -> F64 { @scans.cost().per_run }
+
 pub fn Model.prices(self) -> Prices {
   mix = @mix.mix()
   Prices {
     per_rewrite: mix.writes * @time_to_rewrite_a_write(),
-    per_run: mix.lookups * @lookups.cost().per_run + mix.scans * @scans.cost().per_run,
+    per_run: mix.lookups * @lookup_time_per_run() + mix.scans * @scan_time_per_run(),
   }
 }
 

@@ -415,8 +415,8 @@ pub fn Schedule.cancel(edit self, id: MergeId) fails Refusal {
   @slots.replace_range(span.start, span.end, released)
 }
 
-// Forgets a run that the store has dropped without merging it.
-pub fn Schedule.remove(edit self, id: Int) fails Refusal {
+// Forgets a run that the store has dropped without merging it, and returns where it was.
+pub fn Schedule.remove(edit self, id: Int) -> ignorable Size fails Refusal {
   claim succeeds == (old @slots).any(slot => slot.run.id == id and slot.merge is none)
   claim if fails { identical(self, old self) }
   claim @spare == old @spare
@@ -427,6 +427,7 @@ pub fn Schedule.remove(edit self, id: Int) fails Refusal {
   at = @slots.find_where(slot => slot.run.id == id) else fail :unknown_run(id)
   if not @slots[at].is_idle() { fail :run_is_merging(id) }
   @slots.remove(at)
+  at
 }
 
 pub fn Schedule.set_spare(edit self, bytes: Size) fails Refusal {
