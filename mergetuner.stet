@@ -8,12 +8,13 @@ pub module
 
 must only panic explicitly
 
+import ./catch_up { Earned, Terms }
 import ./levels { divides_by, ladder }
 import ./model { Model }
 import ./planner { Choices, Plan }
 import ./runs { Slot, Span, largest_size }
 import ./schedule { Schedule, has_repeated_id, space_needed }
-import ./tolls { Tolls }
+import ./tolls { Tolls, to_attos, to_micros }
 import ./workload
 
 pub type Run = runs.Run
@@ -62,6 +63,16 @@ pub data LevelStatus {
   // The level is over its limit, counting its stuck runs, but has no merge to start. It needs more
   // spare space, or for other merges to finish.
   is_blocked: Bool,
+}
+
+// A catch-up merge that reads have earned. Times are in microseconds.
+pub data CatchUp {
+  // These are adjacent in age, and are listed oldest first.
+  runs: List<Run>,
+  // The time that reads have lost to those runs, leaving out the oldest.
+  saving: F64,
+  // The time that merging them is believed to take.
+  price: F64,
 }
 
 pub type Tuner { options: Options, schedule: Schedule, model: Model, tolls: Tolls }
@@ -196,6 +207,16 @@ pub fn Tuner.start_merge(edit self) -> Merge? {
   @schedule.start()
 }
 
+// Returns the catch-up merge that an offer to read this many bytes would get.
+pub fn Tuner.preview_catch_up(self, offer: Size) -> CatchUp? {
+  Earned { span, saving, price } = try @catch_up_for(offer)
+  CatchUp {
+    runs: @schedule.slots[span.start..span.end].map(slot => slot.run),
+    saving: to_micros(saving),
+    price: to_micros(price),
+  }
+}
+
 // Reports that a merge's runs have been replaced by its output, which is none if nothing was left.
 // The time is how long the merge took, if that was measured.
 pub fn Tuner.finish_merge(edit self, id: MergeId, output: Run?, time: Elapsed? = none)
@@ -312,6 +333,19 @@ pub fn Tuner.reserved_bytes(self) -> Size {
   claim result == space_needed(@schedule.slots) and result <= @spare_bytes()
 
   @schedule.reserved()
+}
+
+// An ordinary merge goes first, so that a catch-up merge can't take its runs or its space.
+fn Tuner.catch_up_for(self, offer: Size) -> Earned? {
+  if @schedule.due() is not none { return none }
+  terms = Terms {
+    slots: @schedule.slots,
+    tolls: @tolls.by_run(),
+    per_byte: to_attos(@model.time_to_merge_a_byte()),
+    room: min(offer, @spare_bytes() - @reserved_bytes()),
+  }
+
+  terms.best_earned()
 }
 
 // This is the only place where limits change.

@@ -130,6 +130,10 @@ pub fn Model.overlap(self, level: Int) -> F64 { @overlap_by_level.get(level)?.va
 pub fn Model.lookup_time_per_run(self) -> F64 { @lookups.cost().per_run }
 pub fn Model.scan_time_per_run(self) -> F64 { @scans.cost().per_run }
 
+pub fn Model.time_to_merge_a_byte(self) -> F64 {
+  @merge_time_per_byte.value() else guessed_merge_time_per_byte
+}
+
 pub fn Model.prices(self) -> Prices {
   mix = @mix.mix()
   Prices {
@@ -150,5 +154,5 @@ pub fn Model.costs(self, rewrites: F64, runs: F64) -> Costs {
 
 fn Model.time_to_rewrite_a_write(self) -> F64 {
   bytes = @bytes_per_write.value() else guessed_bytes_per_write
-  bytes * (@merge_time_per_byte.value() else guessed_merge_time_per_byte)
+  bytes * @time_to_merge_a_byte()
 }
