@@ -84,8 +84,8 @@ pub type Tuner { options: Options, schedule: Schedule, model: Model, tolls: Toll
     every slot in old @schedule.slots { slot.merge is none or @schedule.slots.has(slot) }
   }
 
-  // Only start_merge takes runs for a merge, and it never gives out the same id twice.
-  claim every pub method except [start_merge] {
+  // Only these two take runs for a merge, and they never give out the same id twice.
+  claim every pub method except [start_merge, start_catch_up] {
     every slot in @schedule.slots { slot.merge is none or (old @schedule.slots).has(slot) }
   }
 
@@ -176,8 +176,8 @@ pub fn Tuner.add_run(edit self, run: Run) fails Refusal {
   @retune()
 }
 
-// Returns the next merge to perform, if one is due and there's room for it. It's in progress from
-// now until it's finished or canceled. Call this again to run several merges at once.
+// Returns the next ordinary merge to perform, if one is due and there's room for it. It's in
+// progress from now until it's finished or canceled. Call this again to run several merges at once.
 pub fn Tuner.start_merge(edit self) -> Merge? {
   claim @runs() == (old self).runs()
   claim (result is none) == ((old @schedule).due() is none)
@@ -207,7 +207,15 @@ pub fn Tuner.start_merge(edit self) -> Merge? {
   @schedule.start()
 }
 
-// Returns the catch-up merge that an offer to read this many bytes would get.
+// Offers idle time for a merge that reads at most this many bytes. Of those that reads have earned,
+// it returns the one that gains the most, unless start_merge has one to start. It's in progress
+// from now until it's finished or canceled, like any other merge.
+pub fn Tuner.start_catch_up(edit self, offer: Size) -> Merge? {
+  earned = try @catch_up_for(offer)
+  @schedule.start_span(earned.span)
+}
+
+// Describes the merge that start_catch_up would return.
 pub fn Tuner.preview_catch_up(self, offer: Size) -> CatchUp? {
   Earned { span, saving, price } = try @catch_up_for(offer)
   CatchUp {

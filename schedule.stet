@@ -16,7 +16,8 @@ pub type Limit = Size where it >= 1
 pub data LevelLimit { in_force: Limit, goal: Limit, loose_in_force: Limit, loose_goal: Limit }
   where loose_in_force <= in_force
 
-// A merge to perform. Its runs are adjacent in age, and are listed oldest first.
+// A merge to perform. Its runs are adjacent in age, and are listed oldest first. Its level is that
+// of the oldest.
 pub data Merge { id: MergeId, level: Size, runs: List<Run> }
 
 // Why a report was refused. A refused report changes nothing.
@@ -73,7 +74,7 @@ pub type Schedule {
   }
 
   // Merges are numbered in the order that they start, so a late report can't end the wrong one.
-  claim every method except [start] { @merges_started == old @merges_started }
+  claim every method except [start, start_span] { @merges_started == old @merges_started }
 
   // Nothing else changes a limit, since one that fell could start a rewrite of the whole store.
   claim every method except [restore, move_limits] { @limits == old @limits }
@@ -340,7 +341,28 @@ pub fn Schedule.start(edit self) -> Merge? {
     space_needed(@slots) == space_needed(before) + merge.runs.sum(run => run.bytes)
   }
 
-  Due { level, span } = try @due()
+  due = try @due()
+  @start_span(due.span)
+}
+
+// Starts a merge of these runs, whether or not it's due.
+pub fn Schedule.start_span(edit self, span: Span) -> Merge {
+  proved require @can_merge(span)
+  spec before = old @slots
+
+  claim @spare == old @spare
+  claim Int(result.id) == old @merges_started and @merges_started == old @merges_started + 1
+  claim result.runs == before[span.start..span.end].map(slot => slot.run)
+    and before.all(slot => slot.merge != result.id)
+    and @slots
+      == before[..span.start]
+        + result.runs.map(run => Slot { run, merge: result.id })
+        + before[span.end..]
+
+  claim space_needed(@slots) == space_needed(before) + result.runs.sum(run => run.bytes)
+
+  // The oldest run is in the level of the largest among itself and the newer ones.
+  level = @top_level_of(@slots[span.start..])
   id = MergeId(@merges_started)
   runs = @slots[span.start..span.end].map(slot => slot.run)
   @merges_started += 1
