@@ -12,6 +12,7 @@ type Step =
   | write_heavily
   | scan_heavily
   | start
+  | catch_up(Spare)
   | finish(u8)
   | cancel(u8)
   | set_spare(Spare)
@@ -110,6 +111,17 @@ fn Store.shift_mix(edit self, done: Operations) {
 
 fn Store.start(edit self) {
   merge = @tuner.start_merge() else return @expect_nothing_to_merge()
+  @begin(merge)
+}
+
+// Which merge has been earned is checked in tolls.tests.
+fn Store.catch_up(edit self, offer: Size) {
+  merge = @tuner.start_catch_up(offer) else return
+  expect merge.runs.sum(run => run.bytes) <= offer and merge.level == @level_of(@position(merge))
+  @begin(merge)
+}
+
+fn Store.begin(edit self, merge: Merge) {
   _ = @position(merge)
   expect merge.runs.size >= 2 and not merge.runs.any(run => @is_merging(run))
   expect @merges.all(other => other.id != merge.id)
@@ -261,6 +273,7 @@ fn Store.apply(edit self, step: Step) {
     :write_heavily => @shift_mix(Operations { writes: 1000 })
     :scan_heavily => @shift_mix(Operations { scans: 1000, scan_time: 1s })
     :start => @start()
+    :catch_up(offer) => @catch_up(offer)
     :finish(pick) => if @take_merge(pick) is some(merge) { @finish(merge) }
     :cancel(pick) => if @take_merge(pick) is some(merge) { @tuner.cancel_merge(merge.id) }
     :set_spare(bytes) => @set_spare(bytes)
@@ -296,6 +309,7 @@ test "the rules hold whatever the store reports" (policy: Policy, steps: List<St
 
 test "the rules hold through a long life, with merges that overlap in time" {
   var store = Store.new(each(Policy.all)), rng = random.new(each(0..4)), most_at_once = 0
+  asks = each(false, true)
   for _ in 0..3000 {
     pick = u8(rng.below(256))
     store.apply(match rng.below(100) {
@@ -310,6 +324,7 @@ test "the rules hold through a long life, with merges that overlap in time" {
       else => :reopen
     })
 
+    if asks and pick % 4 == 0 { store.apply(:catch_up(rng.below(61))) }
     if pick < 32 { store.check_forecast() }
     most_at_once = max(most_at_once, store.merges.size)
   }
