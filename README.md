@@ -57,14 +57,15 @@ A store that keeps growing outgrows its spare space. A run is *stuck* when it ha
 
 The model learns the time that each run adds to a lookup and to a scan, the speed of merges, the bytes in a write, and how much each level loses to overwrites. Until it has a measurement, it uses a guess for a solid-state disk.
 
-demo/store.stet is a toy store to start from, and demo/main.stet takes it through a shifting workload. Its times are simulated:
+demo/store.stet is a toy store to start from, and demo/main.stet takes it through a shifting workload. The last phase is of reads alone, and the `catch-up` store is a tuned one that also asks for catch-up merges whenever no other is due. The times are simulated:
 
-    phase       limit 1  limit 7    tuned   targets, from level 0
-    loading      2.53 s   0.59 s   0.51 s   [8, 7, 7, 7]
-    serving      6.83 s   5.29 s   5.16 s   [4, 4, 3, 4]
-    reporting   32.88 s  42.39 s  33.47 s   [1, 1, 1, 1]
-    reloading    4.35 s   0.85 s   0.82 s   [7, 7, 7, 7]
-    total       46.59 s  49.12 s  39.96 s
+    phase       limit 1  limit 7    tuned catch-up   targets, from level 0
+    loading      2.53 s   0.59 s   0.51 s   0.51 s   [8, 7, 7, 7]
+    serving      6.83 s   5.29 s   5.16 s   5.20 s   [4, 4, 3, 4]
+    reporting   32.88 s  42.39 s  33.47 s  32.94 s   [1, 1, 1, 1]
+    reloading    4.35 s   0.85 s   0.82 s   0.85 s   [7, 7, 7, 7]
+    reading     28.51 s  45.75 s  39.55 s  28.76 s   [1, 1, 1, 1]
+    total       75.10 s  94.87 s  79.51 s  68.26 s
 
 With the default options and six levels, `add_run` and `finish_merge` took about 15 µs, and `observe` about 30 ns. The first two took up to a millisecond with flushes far below `flush_bytes`, and a few milliseconds at the largest fanout and limit. Their time also grows with the number of runs, to about 0.3 ms for 20,000 stuck ones.
 
@@ -87,7 +88,7 @@ These hold for any options and any reports. The tuner can't see your store, so t
 - Which of a level's runs a merge takes, beyond the rules above, a merge's `level`, a level's `is_blocked`, and the reason that a refusal gives.
 - That a limit then reaches its target. It only does in a level that goes on gaining runs, and where some are stuck, only the second limit does.
 - What a level that has outgrown the spare space costs. With room for 2 to 63 even flushes, a limit from 1 to 8 and no overwrites, each byte is rewritten at most half a time more than in a level with no stuck runs, and all but the newest few runs are over half the spare space. Heavy scans leave fewer runs than writes alone, and cost more rewriting. With overwrites, a run that stays just short of the spare space can still be rewritten for every flush under a limit of up to 5, and for every second flush under a limit of 6 to 8.
-- The choice of limits. On the toy store, more reads mean fewer runs and more writes mean less rewriting, and the tuner beats every fixed limit on the demo's workload. For steady workloads of writes, lookups and scans, its avoidable cost is this close to that of the best fixed limit from 1 to 8:
+- The choice of limits. On the toy store, more reads mean fewer runs and more writes mean less rewriting, and the tuner beats every fixed limit over the demo's phases with writes. With catch-up merges, it does over the whole demo. For steady workloads of writes, lookups and scans, its avoidable cost is this close to that of the best fixed limit from 1 to 8:
 
   | Conditions | Within |
   |-|-|

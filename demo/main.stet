@@ -1,5 +1,6 @@
-// Puts three stores through the same shifting workload. One has tuned limits, and the others have
-// fixed ones. store.stet shows how a store calls the tuner.
+// Puts four stores through the same shifting workload. Two have fixed limits, and two have tuned
+// ones, of which the last also asks for catch-up merges. store.stet shows how a store calls the
+// tuner.
 import mergetuner { Options }
 import ./store { Store, Workload, default_options }
 
@@ -10,10 +11,15 @@ table Phase | workload: Workload {
   serving   | Workload { lookups: 40, scans: 0 }
   reporting | Workload { lookups: 10, scans: 60 }
   reloading | Workload { lookups: 2, scans: 0 }
+  reading   | Workload { lookups: 10, scans: 60, flushes: :empty }
 }
 
 fn with_fixed_limit(limit: mergetuner.AllowedLimit) -> Store {
   Store.new(Options { ..default_options, lowest_limit: limit, highest_limit: limit })
+}
+
+fn with_catch_up() -> Store {
+  Store.new(default_options, offer: default_options.spare_bytes)
 }
 
 fn print_row(title: Str, cells: [Text], note: Str = "") {
@@ -24,9 +30,14 @@ fn print_row(title: Str, cells: [Text], note: Str = "") {
 fn seconds(micros: F64) -> Text { "{(micros / 1_000_000.0).to_fixed(2)} s" }
 
 fn main() {
-  var stores = [with_fixed_limit(1), with_fixed_limit(7), Store.new(default_options)]
-  var totals = [0.0, 0.0, 0.0]
-  print_row("phase", ["limit 1", "limit 7", "tuned"], "targets, from level 0")
+  var stores = [
+    with_fixed_limit(1),
+    with_fixed_limit(7),
+    Store.new(default_options),
+    with_catch_up(),
+  ]
+  var totals = [0.0, 0.0, 0.0, 0.0]
+  print_row("phase", ["limit 1", "limit 7", "tuned", "catch-up"], "targets, from level 0")
   for phase in Phase.all {
     var cells = List<Text>()
     for at in 0..stores.size {

@@ -13,8 +13,8 @@ pub const default_options = Options {
   half_life: 1000,
 }
 
-// How many writes the flushes really hold.
-pub type Flushes = even | uneven | bursty | small | large
+// How many writes the flushes really hold. An empty one makes no run, so the store is only read.
+pub type Flushes = even | uneven | bursty | small | large | empty
 
 // The bytes that a merge gets through between two flushes.
 pub type Pace = Size where it >= 1
@@ -39,13 +39,17 @@ data Running { merge: Merge, flushes_left: Int }
 
 pub type Store {
   pub readonly tuner: Tuner,
+  // The bytes that it offers for a catch-up merge when none is due. With none, it never asks.
+  offer: Size?,
   keys_by_run: Map<Int, List<Int>> = Map(),
   running: List<Running> = [],
   next_id: Int = 0,
   rng: random.Rng = random.new(1),
 }
 
-pub fn Store.new(options: Options) -> Store { Store { tuner: Tuner.new(options) } }
+pub fn Store.new(options: Options, offer: Size? = none) -> Store {
+  Store { tuner: Tuner.new(options), offer }
+}
 
 pub fn Store.work(edit self, workload: Workload, flushes: Int) -> Spent {
   var spent = Spent {}
@@ -63,7 +67,7 @@ pub fn Store.work(edit self, workload: Workload, flushes: Int) -> Spent {
     })
 
     keys = List.filled_by(writes, _ => @rng.below(workload.keys))
-    @tuner.add_run(@write_run(keys))
+    if writes > 0 { @tuner.add_run(@write_run(keys)) }
     spent.merging += @advance_merges(workload.merge_pace)
 
     spent.writes += writes
@@ -81,11 +85,12 @@ fn Store.next_flush_size(edit self, flushes: Flushes) -> Size {
     :bursty => if @rng.below(10) == 0 { 410 } else { 10 }  // A burst is too large for level 0.
     :small => @rng.between(4, 6)
     :large => @rng.between(180, 220)
+    :empty => 0
   }
 }
 
-// Starts every merge that's due, and returns the time taken by those that finish before the next
-// flush.
+// Starts every merge that it's given, and returns the time taken by those that finish before the
+// next flush.
 fn Store.advance_merges(edit self, pace: Pace?) -> F64 {
   var time = 0.0
   for edit running in @running { running.flushes_left -= 1 }
@@ -95,10 +100,14 @@ fn Store.advance_merges(edit self, pace: Pace?) -> F64 {
       continue
     }
 
-    merge = @tuner.start_merge() else return time
+    merge = @next_merge() else return time
     flushes_left = pace.map(bytes => merge.runs.sum(run => run.bytes) / bytes) else 0
     @running.push(Running { merge, flushes_left })
   }
+}
+
+fn Store.next_merge(edit self) -> Merge? {
+  @tuner.start_merge() else @tuner.start_catch_up(try @offer)
 }
 
 // Returns the time that the merge took.
