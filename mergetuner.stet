@@ -116,6 +116,12 @@ pub type Tuner { options: Options, schedule: Schedule, model: Model, tolls: Toll
   claim every method except [add_run] { @model.agrees_on_flushes(old @model) }
   claim every method except [finish_merge] { @model.agrees_on_merges(old @model) }
 
+  // Each run has a toll, which only changes with reads. Only they add to what merges can spend.
+  claim @tolls.by_run().size == @schedule.slots.size
+  claim every method except [observe, add_run, finish_merge, remove_run] { @tolls == old @tolls }
+  claim every method except [observe] { @tolls.lost == old @tolls.lost }
+  claim every method { @tolls.spent() >= (old @tolls).spent() }
+
 // Makes a tuner for an empty store.
 pub fn Tuner.new(options: Options) -> Tuner {
   claim result.runs().is_empty() and result.spare_bytes() == options.spare_bytes
@@ -138,6 +144,9 @@ pub fn Tuner.open(options: Options, existing: [Run]) -> Tuner fails Refusal {
   }
 
   claim if succeeds { result.schedule.due() is none }
+  claim if succeeds {
+    result.tolls.lost == 0 and result.tolls.by_run().all(toll => toll == 0)
+  }
 
   // No limit is raised further than its own level's runs need, even in a level that's not in use.
   claim if succeeds {
@@ -159,6 +168,18 @@ pub fn Tuner.open(options: Options, existing: [Run]) -> Tuner fails Refusal {
 pub fn Tuner.observe(edit self, done: Operations) {
   claim identical(@schedule, old @schedule)
 
+  // Every toll rises by as much, which is what reads have lost to each run beyond the first.
+  spec before = (old @tolls).by_run()
+  claim every at, toll in before {
+    added = @tolls.by_run()[at] - toll
+    added >= 0
+      and added == @tolls.by_run()[0] - before[0]
+      and @tolls.lost == old @tolls.lost + added * (before.size - 1)
+  }
+
+  claim if before.is_empty() { @tolls.lost == old @tolls.lost }
+  claim if done.lookups + done.scans == 0 { @tolls == old @tolls }
+
   @model.learn_operations(done, @schedule.slots.size)
   if done.lookups > 0 { @tolls.charge(done.lookups, @model.lookup_time_per_run()) }
   if done.scans > 0 { @tolls.charge(done.scans, @model.scan_time_per_run()) }
@@ -168,7 +189,9 @@ pub fn Tuner.observe(edit self, done: Operations) {
 pub fn Tuner.add_run(edit self, run: Run) fails Refusal {
   claim fails == (old self).runs().any(other => other.id == run.id)
   claim if fails { identical(self, old self) } else { @runs() == (old self).runs() + [run] }
-  claim if succeeds { @is_retuned() }
+  claim if succeeds {
+    @is_retuned() and @tolls.by_run() == (old @tolls).by_run() + [0]
+  }
 
   @schedule.add(run)
   @tolls.add()
@@ -211,12 +234,59 @@ pub fn Tuner.start_merge(edit self) -> Merge? {
 // it returns the one that gains the most, unless start_merge has one to start. It's in progress
 // from now until it's finished or canceled, like any other merge.
 pub fn Tuner.start_catch_up(edit self, offer: Size) -> Merge? {
-  earned = try @catch_up_for(offer)
-  @schedule.start_span(earned.span)
+  spec earned = (old self).catch_up_for(offer)
+  claim @runs() == (old self).runs()
+  claim (result is none) == (earned is none)
+  claim if result is none { identical(self, old self) }
+  claim if result is some(merge) {
+    Int(merge.id) == old @schedule.merges_started and @schedule.merges_started == Int(merge.id) + 1
+  }
+
+  // The runs are adjacent in age, and are those that were chosen.
+  claim if result is some(merge) and earned is some(Earned { span, .. }) {
+    merge.runs.size >= 2 and merge.runs == @runs()[span.start..span.end]
+  }
+
+  // They were in no merge, and are now in this one.
+  claim if result is some(merge) {
+    every run in merge.runs {
+      (old @schedule.slots).has(Slot { run }) and @schedule.slots.has(Slot { run, merge: merge.id })
+    }
+  }
+
+  // It reads no more than was offered, and all of that is set aside.
+  claim if result is some(merge) {
+    bytes = merge.runs.sum(run => run.bytes)
+    bytes <= offer and @reserved_bytes() == (old self).reserved_bytes() + bytes
+  }
+
+  // Whichever merge is chosen, reads have lost its price, in tolls that no finished merge spent.
+  claim if result is some(merge) {
+    to_attos(@model.time_to_merge_a_byte()) * merge.runs.sum(run => run.bytes)
+      <= @tolls.lost - @tolls.spent()
+  }
+
+  chosen = try @catch_up_for(offer)
+  spec held = @tolls.by_run()
+  spec inputs = @schedule.slots[chosen.span.start..chosen.span.end]
+  prove chosen.saving == held[chosen.span.start + 1..chosen.span.end].sum()
+  prove held[1..chosen.span.start + 1].sum() >= 0 and held[chosen.span.end..].sum() >= 0
+  prove chosen.saving <= held[1..].sum()
+  prove inputs.map(slot => slot.run).sum(run => run.bytes) == inputs.sum(slot => slot.run.bytes)
+  prove chosen.price == to_attos(@model.time_to_merge_a_byte()) * inputs.sum(slot => slot.run.bytes)
+  prove chosen.price <= @tolls.lost - @tolls.spent()
+  @schedule.start_span(chosen.span)
 }
 
 // Describes the merge that start_catch_up would return.
 pub fn Tuner.preview_catch_up(self, offer: Size) -> CatchUp? {
+  claim (result is none) == (@catch_up_for(offer) is none)
+  claim if result is some(preview) and @catch_up_for(offer) is some(earned) {
+    preview.runs == @runs()[earned.span.start..earned.span.end]
+      and identical(preview.saving, to_micros(earned.saving))
+      and identical(preview.price, to_micros(earned.price))
+  }
+
   Earned { span, saving, price } = try @catch_up_for(offer)
   CatchUp {
     runs: @schedule.slots[span.start..span.end].map(slot => slot.run),
@@ -246,6 +316,14 @@ pub fn Tuner.finish_merge(edit self, id: MergeId, output: Run?, time: Elapsed? =
         + (old self).runs()[span.end..]
   }
 
+  // The output's toll starts at zero, and the tolls that made up the merge's saving are spent.
+  spec before = (old @tolls).by_run()
+  claim if succeeds and (old @schedule).span_of(id) is some(span) {
+    @tolls.by_run()
+        == before[..span.start] + (if output is none { [] } else { [0] }) + before[span.end..]
+      and @tolls.spent() >= (old @tolls).spent() + before[span.start + 1..span.end].sum()
+  }
+
   span = @schedule.span_of(id) else fail :unknown_merge(id)
   inputs = copy @schedule.slots[span.start..span.end]
   @schedule.finish(id, output)
@@ -273,7 +351,10 @@ pub fn Tuner.remove_run(edit self, id: Int) fails Refusal {
   claim succeeds == (old @schedule.slots).any(slot => slot.run.id == id and slot.merge is none)
   claim if fails { identical(self, old self) }
   claim every at, run in (old self).runs() {
-    if succeeds and run.id == id { @runs() == (old self).runs().without(at) }
+    if succeeds and run.id == id {
+      @runs() == (old self).runs().without(at)
+        and @tolls.by_run() == (old @tolls).by_run().without(at)
+    }
   }
 
   at = @schedule.remove(id)
@@ -345,6 +426,19 @@ pub fn Tuner.reserved_bytes(self) -> Size {
 
 // An ordinary merge goes first, so that a catch-up merge can't take its runs or its space.
 fn Tuner.catch_up_for(self, offer: Size) -> Earned? {
+  claim if @schedule.due() is none {
+    Terms {
+      slots: @schedule.slots,
+      tolls: @tolls.by_run(),
+      per_byte: to_attos(@model.time_to_merge_a_byte()),
+      room: min(offer, @schedule.spare - space_needed(@schedule.slots)),
+    }.is_best(result)
+  } else {
+    result is none
+  }
+
+  claim if result is some(earned) { @schedule.can_merge(earned.span) }
+
   if @schedule.due() is not none { return none }
   terms = Terms {
     slots: @schedule.slots,

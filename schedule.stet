@@ -443,7 +443,7 @@ pub fn Schedule.remove(edit self, id: Int) -> ignorable Size fails Refusal {
   claim if fails { identical(self, old self) }
   claim @spare == old @spare
   claim every at, slot in old @slots {
-    if succeeds and slot.run.id == id { @slots == (old @slots).without(at) }
+    if succeeds and slot.run.id == id { result == at and @slots == (old @slots).without(at) }
   }
 
   at = @slots.find_where(slot => slot.run.id == id) else fail :unknown_run(id)

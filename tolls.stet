@@ -27,16 +27,48 @@ pub type Tolls {
   // All that reads have lost to the runs beyond the first. It bounds every sum of their tolls.
   pub readonly lost: Attos = 0,
 }
+  claim every mark in @marks { mark <= @meter }
+
+  // The runs beyond the first never have more toll than reads have lost to them.
+  claim @spent() >= 0
+
+  // What has been spent never comes back.
+  claim every method { @spent() >= (old self).spent() }
+
+// The time that reads have lost and that can't pay for a merge any more, since it was the toll of
+// a run that's gone or has become the first.
+pub spec fn Tolls.spent(self) -> Int {
+  if @marks.is_empty() { @lost } else { @lost - @marks[1..].sum(mark => @meter - mark) }
+}
 
 // Starts this many runs at zero.
-pub fn Tolls.new(runs: Size) -> Tolls { Tolls { marks: List.filled(runs, Attos(0)) } }
+pub fn Tolls.new(runs: Size) -> Tolls {
+  claim result.by_run().size == runs and result.by_run().all(toll => toll == 0) and result.lost == 0
+
+  Tolls { marks: List.filled(runs, Attos(0)) }
+}
 
 // Returns each run's toll, oldest first.
-pub fn Tolls.by_run(self) -> List<Attos> { @marks.map(mark => @meter - mark) }
+pub fn Tolls.by_run(self) -> List<Attos> {
+  claim result.is_empty() or result[1..].sum() == @lost - @spent()
+
+  @marks.map(mark => @meter - mark)
+}
 
 // Adds some reads, each of which lost this many microseconds to every run. Reads that would
 // overflow the totals, which hold trillions of years, are left out, so they pay for nothing.
 pub fn Tolls.charge(edit self, reads: Size, per_run: F64) {
+  spec before = (old self).by_run()
+  spec added = reads * to_attos(per_run)
+  spec newly_lost = added * max(before.size - 1, 0)
+  claim if max(old @meter + added, old @lost + newly_lost) > i128.max_value() {
+    identical(self, old self)
+  } else {
+    @lost == old @lost + newly_lost and every at, toll in before { @by_run()[at] == toll + added }
+  }
+
+  claim @by_run().size == before.size
+
   toll = to_attos(per_run).checked_mul(reads) else return
   beyond_first = toll.checked_mul(max(@marks.size - 1, 0)) else return
   if toll > i128.max_value() - @meter or beyond_first > i128.max_value() - @lost { return }
@@ -45,11 +77,19 @@ pub fn Tolls.charge(edit self, reads: Size, per_run: F64) {
 }
 
 // Starts a run that's newer than all the others at zero.
-pub fn Tolls.add(edit self) { @marks.push(@meter) }
+pub fn Tolls.add(edit self) {
+  claim @by_run() == (old self).by_run() + [0] and @lost == old @lost
+
+  @marks.push(@meter)
+}
 
 // Forgets some runs, and starts the one that takes their place, if there is one, at zero.
 pub fn Tolls.replace(edit self, span: Span, has_output: Bool) {
   require span.start < span.end <= @marks.size
+  spec before = (old self).by_run()
+  claim @by_run() == before[..span.start] + (if has_output { [0] } else { [] }) + before[span.end..]
+  claim @lost == old @lost
+    and @spent() >= (old self).spent() + before[span.start + 1..span.end].sum()
 
   @marks.remove_range(span.start, span.end)
   if has_output { @marks.insert(span.start, @meter) }
