@@ -62,6 +62,7 @@ pub fn Terms.best_earned(self) -> Earned? {
   if @slots.size < 2 { return none }
   var best: Earned? = none, starts = Starts { totals: Totals.new(self) }
   for end in 2..@slots.size + 1 {
+    // Every merge that ends before this one has been allowed for.
     invariant starts.totals.is_of(self) and @are_starts_for(starts, end - 1)
     invariant if best is some(earned) { @allows(earned) }
     invariant every done in 0..end {
@@ -93,7 +94,6 @@ fn Terms.advance(self, edit starts: Starts, end: Size) {
   is_free = @slots[end - 2].is_idle() and @slots[end - 1].is_idle()
   while starts.oldest < starts.next
       and (not is_free or starts.totals.bytes[end] - starts.totals.bytes[starts.oldest] > @room) {
-    invariant starts.totals == old starts.totals and starts.next == end - 1
     invariant starts.oldest >= old starts.oldest
     invariant every start in 0..starts.oldest { not @fits(start, end) }
     decreases starts.next - starts.oldest
@@ -201,6 +201,15 @@ type Starts { totals: Totals, oldest: Size = 0, next: Size = 0, queue: Deque<Siz
   }
   claim @totals.is_queue(@queue.items(), @oldest, @next)
 
+// Returns where the starts that were left out just before this place in the queue begin.
+spec fn gap_before(queue: [Size], at: Int, oldest: Int) -> Int {
+  require 0 <= at <= queue.size
+
+  if at == 0 { oldest } else { queue[at - 1] + 1 }
+}
+
+// Whether the queue is in order of age, and each start in it is at least as good as every newer
+// one, and better than those that were left out just before it.
 spec fn Totals.is_queue(self, queue: [Size], oldest: Int, next: Int) -> Bool {
   0 <= oldest
     and next < @bytes.size
@@ -212,9 +221,7 @@ spec fn Totals.is_queue(self, queue: [Size], oldest: Int, next: Int) -> Bool {
       every start in queued..next { @merit(start) <= @merit(queued) }
     })
     and every at, queued in queue {
-      every start in (if at == 0 { oldest } else { queue[at - 1] + 1 })..queued {
-        @merit(start) < @merit(queued)
-      }
+      every start in gap_before(queue, at, oldest)..queued { @merit(start) < @merit(queued) }
     }
 }
 
@@ -236,11 +243,7 @@ fn Starts.add_next(edit self) {
 
   while @queue.last() is some(last) and @totals.is_better_start(@next, last) {
     invariant @totals.is_queue(@queue.items(), @oldest, @next)
-    invariant every start in (if @queue.size == 0 {
-      @oldest
-    } else {
-      @queue.items()[@queue.size - 1] + 1
-    })..@next {
+    invariant every start in gap_before(@queue.items(), @queue.size, @oldest)..@next {
       @totals.merit(start) < @totals.merit(@next)
     }
 

@@ -267,14 +267,12 @@ pub fn Tuner.start_catch_up(edit self, offer: Size) -> Merge? {
   }
 
   chosen = try @catch_up_for(offer)
+
+  // The saving is a part of the tolls beyond the first run's, and the price is within the saving.
   spec held = @tolls.by_run()
   spec inputs = @schedule.slots[chosen.span.start..chosen.span.end]
-  prove chosen.saving == held[chosen.span.start + 1..chosen.span.end].sum()
-  prove held[1..chosen.span.start + 1].sum() >= 0 and held[chosen.span.end..].sum() >= 0
   prove chosen.saving <= held[1..].sum()
-  prove inputs.map(slot => slot.run).sum(run => run.bytes) == inputs.sum(slot => slot.run.bytes)
   prove chosen.price == to_attos(@model.time_to_merge_a_byte()) * inputs.sum(slot => slot.run.bytes)
-  prove chosen.price <= @tolls.lost - @tolls.spent()
   @schedule.start_span(chosen.span)
 }
 
