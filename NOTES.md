@@ -47,3 +47,5 @@ A run is *stuck* when it has a neighbor in its level, and wouldn't fit in the wh
 - Two or more free runs that are adjacent in age have *earned* a merge if their *saving*, the tolls of all but the oldest, is above zero and at least their *price*, which is their bytes times the time that merging a byte is now believed to take.
 - A catch-up merge is the earned one, within the offer and the spare space that's left, whose saving exceeds its price by the most. Ties go to the older start, and then to the longer merge. Limits and targets don't restrict it, and its level is that of its oldest run.
 - There's no catch-up merge while an ordinary one could be started, but a blocked level doesn't hold one up. A preview, or an ask that gets none, changes nothing.
+- The time that a run adds to one read, and the time to merge one byte, are each rounded to the nearest 10^-12 µs. Tolls, savings and prices are exact from there, so a saving that just equals its price has earned the merge.
+- Reads that would take the total time lost past about five trillion years add no toll. Only absurd counts or times can do that.
