@@ -1,7 +1,8 @@
 # Notes
 
 ## Open questions
-None.
+1. Should a run that's being merged be allowed to grow past the spare space, or past a catch-up merge's offer? The ticket on new sizes has a merge follow its runs' sizes, with no exception, but rules 3 and 9 forbid those two cases. The rules were kept, so such a size is refused.
+2. Should a catch-up merge's price rise when its runs grow? It's taken to be set when the merge starts, as it already is when the speed of merges is learned anew. So rule 8 refuses no size, and a merge whose runs grow within the offer can cost more than reads paid for it.
 
 ## Rules that must always hold
 1. A merge takes two or more runs that are next to each other in age, and its output takes their place, so an old value never hides a newer one.
@@ -21,10 +22,15 @@ A run is *stuck* when it has a neighbor in its level, and wouldn't fit in the wh
 
 ## Other rules
 - The spare space is a budget for merges alone, which new runs don't use up. A store whose disk is filling reports a smaller budget. One that's smaller than the merges in progress need is refused, until enough of them are canceled.
-- A merge needs as much space as its inputs hold, from when it starts until it's finished or canceled.
+- A merge needs as much space as its inputs hold, at their latest sizes, from when it starts until it's finished or canceled.
+- A run can be given a new size, which may be zero, even while it's being merged. It keeps its id, its place in age, its toll and its merge, no other run changes, and every later answer uses the new size. The size that it already has changes nothing, and an unknown id is refused.
+- A new size teaches the model nothing, and changes no limit. A merge that finishes later is learned from at its inputs' latest sizes.
+- A new size is refused if the merges in progress would then need more than the spare space, and the refusal says how much. I can cancel a merge or give more space, and report it again. A run that's in no merge can have any size.
+- A new size is also refused if its run's catch-up merge would then hold more than I offered for it, and the refusal names that merge. This reason goes first, since more space wouldn't help.
 - Reads alone bring no ordinary merge due, so a lower limit has no effect until there are more writes. The same goes for the higher levels of a store whose writes all go to a few hot keys, since no run reaches them.
 - A lower limit may lead to a merge of the whole store, but only once a run arrives in that level and puts it over its limit.
 - A run that moves down a level is an arrival. Dropping a large run, or merging it into a small one, moves the older, smaller runs down to the level of their own size. If that puts the level over its limit, it's merged, even with no new writes, and even if it's the whole store.
+- A new size may move its run up or down a level, and take older runs with it. Those are arrivals too.
 - The tuner doesn't try limits just to measure them. It learns what a run costs a read from changes in the number of runs, so a small store that always has one run keeps the guess, and may keep a limit of 1 that it doesn't need.
 - Level 0 is for runs of less than `flush_bytes` × `fanout`. A run that's older than a larger one is in the larger one's level.
 - Runs that are being merged don't count against their level's limit.
@@ -44,7 +50,7 @@ A run is *stuck* when it has a neighbor in its level, and wouldn't fit in the wh
 - The `tuned` forecast, and the cost of a write `now`, predict ordinary merges only, and assume that those have room and keep up. The `tuned` forecast adds the runs that are stuck now, but none that will be, and the cost of a write `now` uses the loose runs' limit in a level that has stuck ones. While the store is growing, the cost of a write includes merges that are still to come.
 - For flushes of less than 1/256 of level 0's size, the forecast of rewriting is rough. It's lowest for high limits, and when many writes are overwritten.
 - Each reported lookup or scan adds to the *toll* of every run, even one that's being merged, the time that a run is believed to add to that read once the report has been learned from. A toll starts at zero when its run is added, comes out of a merge or is in a store that's opened. It doesn't fade, and outlasts a canceled merge.
-- Two or more free runs that are adjacent in age have *earned* a merge if their *saving*, the tolls of all but the oldest, is above zero and at least their *price*, which is their bytes times the time that merging a byte is now believed to take.
+- Two or more free runs that are adjacent in age have *earned* a merge if their *saving*, the tolls of all but the oldest, is above zero and at least their *price*, which is their bytes times the time that merging a byte is now believed to take. A merge's price is set when it starts.
 - A catch-up merge is the earned one, within the offer and the spare space that's left, whose saving exceeds its price by the most. Ties go to the older start, and then to the longer merge. Limits and targets don't restrict it, and its level is that of its oldest run.
 - There's no catch-up merge while an ordinary one could be started, but a blocked level doesn't hold one up. A preview, or an ask that gets none, changes nothing.
 - The time that a run adds to one read, and the time to merge one byte, are each rounded to the nearest 10^-12 µs. Tolls, savings and prices are exact from there, so a saving that just equals its price has earned the merge.
