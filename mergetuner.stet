@@ -359,6 +359,13 @@ pub fn Tuner.remove_run(edit self, id: Int) fails Refusal {
   @tolls.replace(Span { start: at, end: at + 1 }, has_output: false)
 }
 
+// Reports that a run has grown or shrunk. It may change level and take older runs with it, which
+// can put a level over its limit. If it's being merged, it's refused a size that the spare space
+// has no room for. Cancel a merge or give more space, and report it again.
+pub fn Tuner.resize_run(edit self, id: Int, bytes: Size) fails Refusal {
+  @schedule.resize(id, bytes)
+}
+
 // Changes the space that merges may use. If those in progress need more, cancel some first.
 pub fn Tuner.set_spare_bytes(edit self, bytes: Size) fails Refusal {
   claim fails == (bytes < (old self).reserved_bytes())

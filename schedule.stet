@@ -452,6 +452,17 @@ pub fn Schedule.remove(edit self, id: Int) -> ignorable Size fails Refusal {
   at
 }
 
+// Gives a run a new size. If it's being merged, the merge's space follows, so it has to fit.
+pub fn Schedule.resize(edit self, id: Int, bytes: Size) fails Refusal {
+  at = @slots.find_where(slot => slot.run.id == id) else fail :unknown_run(id)
+  if not @slots[at].is_idle() {
+    needed = @reserved() + bytes - @slots[at].run.bytes
+    if needed > @spare { fail :spare_in_use(needed) }
+  }
+
+  @slots[at].run.bytes = bytes
+}
+
 pub fn Schedule.set_spare(edit self, bytes: Size) fails Refusal {
   claim succeeds == (space_needed(old @slots) <= bytes)
   claim if fails { identical(self, old self) } else { @spare == bytes and @slots == old @slots }
