@@ -273,7 +273,7 @@ pub fn Tuner.start_catch_up(edit self, offer: Size) -> Merge? {
   spec inputs = @schedule.slots[chosen.span.start..chosen.span.end]
   prove chosen.saving <= held[1..].sum()
   prove chosen.price == to_attos(@model.time_to_merge_a_byte()) * inputs.sum(slot => slot.run.bytes)
-  @schedule.start_span(chosen.span)
+  @schedule.start_span(chosen.span, offer)
 }
 
 // Describes the merge that start_catch_up would return.
@@ -360,8 +360,8 @@ pub fn Tuner.remove_run(edit self, id: Int) fails Refusal {
 }
 
 // Reports that a run has grown or shrunk. It may change level and take older runs with it, which
-// can put a level over its limit. If it's being merged, it's refused a size that the spare space
-// has no room for. Cancel a merge or give more space, and report it again.
+// can put a level over its limit. If it's being merged, it's refused a size that wouldn't fit in
+// the spare space, or in a catch-up merge's offer. Once that merge is canceled, any size will do.
 pub fn Tuner.resize_run(edit self, id: Int, bytes: Size) fails Refusal {
   @schedule.resize(id, bytes)
 }

@@ -1,7 +1,7 @@
 // Keeps track of the runs and the unfinished merges, and says which merge is due. The rules that
 // keep a store safe are all here, and hold whichever limits the cost model picks.
 import ./levels { Census, Level, census, covers_every_size }
-import ./runs { MergeId, Run, Slot, Span }
+import ./runs { MergeId, Run, Slot, Span, total_bytes }
 
 // How many runs a level may hold without a merge coming due.
 pub type Limit = Size where it >= 1
@@ -27,6 +27,7 @@ pub type Refusal =
   | run_is_merging(Int)
   | unknown_merge(MergeId)
   | spare_in_use(Int)
+  | over_offer(MergeId)
 
 Refusal is Shown {
   fn text(self) -> Text {
@@ -36,6 +37,7 @@ Refusal is Shown {
       :run_is_merging(id) => "run {id} is in an unfinished merge"
       :unknown_merge(id) => "merge {Int(id)} isn't in progress"
       :spare_in_use(bytes) => "the merges in progress need {bytes} bytes of spare space"
+      :over_offer(id) => "merge {Int(id)} would read more than was offered for it"
     }
   }
 }
@@ -48,6 +50,8 @@ pub type Schedule {
   pub readonly slots: List<Slot>,
   pub readonly spare: Size,
   pub readonly merges_started: Int,
+  // The most that each unfinished catch-up merge may read.
+  pub readonly offers: Map<MergeId, Size>,
 } where limits.size == levels.size
   claim covers_every_size(@levels)
 
@@ -88,6 +92,10 @@ pub spec fn space_needed(slots: [Slot]) -> Int {
   slots.sum(slot => if slot.merge is none { 0 } else { slot.run.bytes })
 }
 
+fn input_bytes(slots: [Slot], id: MergeId) -> i128 {
+  total_bytes(slots.filter(slot => slot.merge == id))
+}
+
 pub spec fn Schedule.with_limits(self, limits: [LevelLimit]) -> Schedule {
   Schedule { ..self, limits }
 }
@@ -106,7 +114,7 @@ pub fn Schedule.new(take levels: List<Level>, limit: Limit, spare: Size) -> Sche
 
   first = LevelLimit { in_force: limit, goal: limit, loose_in_force: limit, loose_goal: limit }
   limits = List.filled(levels.size, first)
-  Schedule { levels, limits, slots: [], spare, merges_started: 0 }
+  Schedule { levels, limits, slots: [], spare, merges_started: 0, offers: Map() }
 }
 
 pub fn Schedule.reserved(self) -> Size {
@@ -345,8 +353,8 @@ pub fn Schedule.start(edit self) -> Merge? {
   @start_span(due.span)
 }
 
-// Starts a merge of these runs, whether or not it's due.
-pub fn Schedule.start_span(edit self, span: Span) -> Merge {
+// Starts a merge of these runs, whether or not it's due. They can't grow past an offer.
+pub fn Schedule.start_span(edit self, span: Span, offer: Size? = none) -> Merge {
   proved require @can_merge(span)
   spec before = old @slots
 
@@ -373,6 +381,7 @@ pub fn Schedule.start_span(edit self, span: Span) -> Merge {
   prove space_needed(before) == others
   prove space_needed(runs.map(run => Slot { run, merge: id })) == runs.sum(run => run.bytes)
   @slots.replace_range(span.start, span.end, runs.map(run => Slot { run, merge: id }))
+  if offer is some(most) { @offers[id] = most }
   Merge { id, level, runs }
 }
 
@@ -414,13 +423,17 @@ pub fn Schedule.finish(edit self, id: MergeId, output: Run?) fails Refusal {
   }
 
   span = @span_of(id) else fail :unknown_merge(id)
-  run = output else {
+  if output is some(run) {
+    if @slots.any(slot => slot.run.id == run.id and slot.merge != id) {
+      fail :duplicate_run(run.id)
+    }
+
+    @slots.replace_range(span.start, span.end, [Slot { run }])
+  } else {
     @slots.remove_range(span.start, span.end)
-    return
   }
 
-  if @slots.any(slot => slot.run.id == run.id and slot.merge != id) { fail :duplicate_run(run.id) }
-  @slots.replace_range(span.start, span.end, [Slot { run }])
+  _ = @offers.swap_remove(id)
 }
 
 // Gives back a merge's runs and its space.
@@ -435,6 +448,7 @@ pub fn Schedule.cancel(edit self, id: MergeId) fails Refusal {
   span = @span_of(id) else fail :unknown_merge(id)
   released = @slots[span.start..span.end].map(slot => Slot { run: slot.run })
   @slots.replace_range(span.start, span.end, released)
+  _ = @offers.swap_remove(id)
 }
 
 // Forgets a run that the store has dropped without merging it, and returns where it was.
@@ -452,11 +466,17 @@ pub fn Schedule.remove(edit self, id: Int) -> ignorable Size fails Refusal {
   at
 }
 
-// Gives a run a new size. If it's being merged, the merge's space follows, so it has to fit.
+// Gives a run a new size. If it's being merged, the merge still has to fit in the spare space, and
+// in any offer that it was started for.
 pub fn Schedule.resize(edit self, id: Int, bytes: Size) fails Refusal {
   at = @slots.find_where(slot => slot.run.id == id) else fail :unknown_run(id)
-  if not @slots[at].is_idle() {
-    needed = @reserved() + bytes - @slots[at].run.bytes
+  if @slots[at].merge is some(merge) {
+    growth = bytes - @slots[at].run.bytes
+    if @offers.get(merge) is some(offer) and input_bytes(@slots, merge) + growth > offer {
+      fail :over_offer(merge)
+    }
+
+    needed = @reserved() + growth
     if needed > @spare { fail :spare_in_use(needed) }
   }
 

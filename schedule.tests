@@ -96,6 +96,7 @@ test "a refusal says what was wrong" {
   expect "{Refusal.run_is_merging(7)}" == "run 7 is in an unfinished merge"
   expect "{Refusal.unknown_merge(MergeId(7))}" == "merge 7 isn't in progress"
   expect "{Refusal.spare_in_use(7)}" == "the merges in progress need 7 bytes of spare space"
+  expect "{Refusal.over_offer(MergeId(7))}" == "merge 7 would read more than was offered for it"
 }
 
 test "lowering every limit to 1 makes no merge due" {
@@ -172,4 +173,17 @@ test "among stuck runs, a merge can start beside one that's in progress" {
   expect schedule.must_start().ids() == [2, 3]
   for id in 4..8 { schedule.add(Run { id, bytes: 10 }) }
   expect schedule.must_start().ids() == [4, 5, 6] and schedule.reserved() == 70
+}
+
+test "a merge's offer is forgotten when it ends" {
+  var schedule = holding([10, 10], 2)
+  merge = schedule.start_span(Span { start: 0, end: 2 }, 20)
+  expect schedule.offers.size == 1
+  each(
+    schedule.cancel(merge.id),
+    schedule.finish(merge.id, none),
+    schedule.finish(merge.id, Run { id: 0, bytes: 20 }),
+  )
+
+  expect schedule.offers.is_empty()
 }

@@ -22,6 +22,10 @@ fn added(options: Options, sizes: [Size]) -> Tuner {
 fn Tuner.runs_by_level(self) -> List<Size> { @levels().map(level => level.runs) }
 fn Tuner.must_start(edit self) -> Merge { @start_merge() else panic("no merge was due") }
 
+fn Tuner.must_catch_up(edit self, offer: Size) -> Merge {
+  @start_catch_up(offer) else panic("no merge was earned")
+}
+
 test "a run keeps its id and its place, and takes older runs to the level of its new size" {
   var tuner = Tuner.open(usual, numbered([20_000, 1000, 1000]))
   tuner.resize_run(2, 1500)
@@ -140,4 +144,30 @@ test "a run of the largest size is refused in a merge, and accepted outside one"
   for id in 1..=2 { tuner.resize_run(id, largest) }
   expect tuner.runs_by_level().last() == 2 and tuner.forecast().now.runs == 2.0
   expect tuner.start_merge() is none
+}
+
+test "a catch-up merge can grow up to its own offer, and no further" {
+  var tuner = Tuner.open(usual, numbered([1000, 1000, 1000, 1000]))
+  tuner.observe(Operations { scans: 10 })
+  first = tuner.must_catch_up(2500)
+  second = tuner.must_catch_up(3000)
+  tuner.resize_run(1, 1500)
+  expect tuner.resize_run(2, 1001) fails :over_offer(refused) and refused == first.id
+  tuner.resize_run(4, 2000)
+  expect tuner.resize_run(4, 2001) fails :over_offer(refused) and refused == second.id
+  expect tuner.runs() == numbered([1500, 1000, 1000, 2000]) and tuner.reserved_bytes() == 5500
+  each(tuner.resize_run(1, 1499), tuner.cancel_merge(first.id))
+  tuner.resize_run(2, 1001)
+  expect tuner.runs()[1].bytes == 1001
+}
+
+test "a catch-up merge is held to the spare space too, but its offer is the first reason given" {
+  var tuner = Tuner.open(Options { ..usual, spare_bytes: 2200 }, numbered([1000, 1000]))
+  tuner.observe(Operations { scans: 10 })
+  _ = tuner.must_catch_up(2500)
+  expect tuner.resize_run(1, 1501) fails :over_offer(_)
+  expect tuner.resize_run(1, 1500) fails :spare_in_use(2500)
+  tuner.set_spare_bytes(2500)
+  tuner.resize_run(1, 1500)
+  expect tuner.reserved_bytes() == 2500
 }
