@@ -1,9 +1,10 @@
 // Drives the package with a store that holds real values, and has several merges going at once. It
 // checks the rules of NOTES.md from the store's own records, and not from the tuner's.
-import mergetuner { AllowedLimit, Merge, Operations, Options, Run, Tuner }
+import mergetuner { AllowedLimit, Merge, MergeId, Operations, Options, Run, Tuner }
 import random
 
 type Key = Int where 0 <= it < 40
+type KeyCount = Size where it <= 40
 type Spare = Size where it <= 60
 
 // A step's u8 picks one of the merges or the runs.
@@ -17,6 +18,7 @@ type Step =
   | cancel(u8)
   | set_spare(Spare)
   | drop(u8)
+  | resize(u8, KeyCount)
   | reopen
 
 // Each key takes one byte.
@@ -45,6 +47,7 @@ type Store {
   spare: Size = 30,
   tables: List<Table> = [],
   merges: List<Merge> = [],
+  offers: Map<MergeId, Size> = Map(),
   latest: Map<Int, Int> = Map(),
   next_id: Int = 0,
 }
@@ -118,6 +121,7 @@ fn Store.start(edit self) {
 fn Store.catch_up(edit self, offer: Size) {
   merge = @tuner.start_catch_up(offer) else return
   expect merge.runs.sum(run => run.bytes) <= offer and merge.level == @level_of(@position(merge))
+  @offers[merge.id] = offer
   @begin(merge)
 }
 
@@ -263,6 +267,44 @@ fn Store.drop(edit self, pick: u8) {
   @latest.retain((key, value) => dropped.values.get(key) != value)
 }
 
+// Cuts keys out of a table, or attaches others to it. The limits aren't allowed to move for this.
+fn Store.resize(edit self, pick: u8, keys: KeyCount) {
+  if @tables.is_empty() { return }
+  at = Int(pick) % @tables.size
+  run = @tables[at].run()
+  var merges = @merges
+  for edit merge in merges {
+    if merge.runs.find(run) is some(input) { merge.runs[input].bytes = keys }
+  }
+
+  if merges.first_where(merge => @is_over_offer(merge)) is some(merge) {
+    expect @tuner.resize_run(run.id, keys) fails :over_offer(id) and id == merge.id
+    return
+  }
+
+  needed = merges.sum(merge => merge.runs.sum(input => input.bytes))
+  if needed > @spare {
+    expect @tuner.resize_run(run.id, keys) fails :spare_in_use(bytes) and bytes == needed
+    return
+  }
+
+  @tuner.resize_run(run.id, keys)
+  @merges = merges
+  for key in 0..50 {
+    size = @tables[at].values.size
+    if size > keys and @tables[at].values.swap_remove(key) is some(value) {
+      if @latest.get(key) == value { _ = @latest.swap_remove(key) }
+    } else if size < keys and not @tables[at].values.has(key) {
+      @tables[at].values[key] = run.id
+      if not @tables[at + 1..].any(newer => newer.values.has(key)) { @latest[key] = run.id }
+    }
+  }
+}
+
+fn Store.is_over_offer(self, merge: Merge) -> Bool {
+  @offers.get(merge.id) is some(offer) and merge.runs.sum(run => run.bytes) > offer
+}
+
 fn Store.take_merge(edit self, pick: u8) -> Merge? {
   if @merges.is_empty() { none } else { @merges.remove(Int(pick) % @merges.size) }
 }
@@ -278,8 +320,10 @@ fn Store.apply(edit self, step: Step) {
     :cancel(pick) => if @take_merge(pick) is some(merge) { @tuner.cancel_merge(merge.id) }
     :set_spare(bytes) => @set_spare(bytes)
     :drop(pick) => @drop(pick)
+    :resize(pick, keys) => @resize(pick, keys)
     :reopen => {
       @merges.clear()
+      @offers.clear()
       @tuner = Tuner.open(options(@policy, @spare), @tables.map(table => table.run()))
       @bounds =
         List.filled_by(level_count, level => exactly(max(@policy.highest, @held(level).size)))
@@ -309,7 +353,7 @@ test "the rules hold whatever the store reports" (policy: Policy, steps: List<St
 
 test "the rules hold through a long life, with merges that overlap in time" {
   var store = Store.new(each(Policy.all)), rng = random.new(each(0..4)), most_at_once = 0
-  asks = each(false, true)
+  (asks, resizes) = each((false, false), (true, false), (true, true))
   for _ in 0..3000 {
     pick = u8(rng.below(256))
     store.apply(match rng.below(100) {
@@ -325,6 +369,10 @@ test "the rules hold through a long life, with merges that overlap in time" {
     })
 
     if asks and pick % 4 == 0 { store.apply(:catch_up(rng.below(61))) }
+    if resizes and pick % 3 == 0 {
+      store.apply(:resize(u8(rng.below(256)), rng.below(if pick < 224 { 8 } else { 41 })))
+    }
+
     if pick < 32 { store.check_forecast() }
     most_at_once = max(most_at_once, store.merges.size)
   }

@@ -15,12 +15,13 @@ type Step =
   | cancel(u8)
   | set_spare(Hundreds)
   | drop(u8)
+  | resize(u8, Hundreds)
   | reopen
 
 data Held { run: Run, toll: Int = 0 }
 
-// An ordinary merge has no price to pay.
-data Running { merge: Merge, price: Int = 0 }
+// An ordinary merge has no price to pay, and no offer to keep within.
+data Running { merge: Merge, price: Int = 0, offer: Size? = none }
 
 type Store {
   tuner: Tuner = Tuner.new(options(20_000)),
@@ -86,7 +87,7 @@ fn Store.ask(edit self, offer: Size) {
   expect started?.runs == expected?.runs
   merge = started else return
   price = bytes_of(merge.runs) / 100 * @price_of_100_bytes
-  @running.push(Running { merge, price })
+  @running.push(Running { merge, price, offer })
   @paid += price
   @catch_ups += 1
   expect bytes_of(merge.runs) <= offer and @paid <= @lost
@@ -104,6 +105,23 @@ fn Store.finish(edit self, merge: Merge, size: Hundreds?, is_timed: Bool) {
   start = @held.find_where(held => held.run == merge.runs[0]) else panic("no such run")
   @held.remove_range(start, start + merge.runs.size)
   if output is some(run) { @held.insert(start, Held { run }) }
+}
+
+fn Store.resize(edit self, at: Int, bytes: Size) {
+  run = @held[at].run
+  if @running.find_where(running => running.merge.runs.has(run)) is some(taken_by) {
+    Running { merge, offer, .. } = @running[taken_by]
+    inputs = merge.runs.map(input => if input == run { Run { id: run.id, bytes } } else { input })
+    if (offer is some(most) and bytes_of(inputs) > most) or @needed() + bytes - run.bytes > @spare {
+      expect @tuner.resize_run(run.id, bytes) fails :over_offer(_) | :spare_in_use(_)
+      return
+    }
+
+    @running[taken_by].merge.runs = inputs
+  }
+
+  @tuner.resize_run(run.id, bytes)
+  @held[at].run.bytes = bytes
 }
 
 fn Store.apply(edit self, step: Step) {
@@ -131,6 +149,7 @@ fn Store.apply(edit self, step: Step) {
       at = Int(pick) % @held.size
       if not @is_merging(@held[at].run) { @tuner.remove_run(@held.remove(at).run.id) }
     }
+    :resize(pick, size) => if not @held.is_empty() { @resize(Int(pick) % @held.size, 100 * size) }
     :reopen => {
       runs = @held.map(held => held.run)
       self = Store {
@@ -160,6 +179,7 @@ test "catch-up merges match the model, whatever the store reports" (steps: Steps
 
 test "catch-up merges match the model through a long life, with merges that overlap in time" {
   var store = Store {}, rng = random.new(each(0..4)), most_at_once = 0
+  resizes = each(false, true)
   for _ in 0..3000 {
     pick = u8(rng.below(256))
     size = rng.below(121)
@@ -175,6 +195,7 @@ test "catch-up merges match the model through a long life, with merges that over
       else => :reopen
     })
 
+    if resizes and pick % 3 == 0 { store.apply(:resize(u8(rng.below(256)), rng.below(40))) }
     most_at_once = max(most_at_once, store.running.size)
   }
 
