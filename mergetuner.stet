@@ -79,13 +79,19 @@ pub type Tuner { options: Options, schedule: Schedule, model: Model, tolls: Toll
   // Levels are divided by the sizes that the options give.
   claim divides_by(@schedule.levels, @options.flush_bytes, @options.fanout)
 
-  // A merge keeps its runs until it's finished or canceled.
-  claim every pub method except [finish_merge, cancel_merge] {
+  // A merge keeps its runs until it's finished or canceled. Only resize_run changes their sizes.
+  claim every pub method except [finish_merge, cancel_merge, resize_run] {
     every slot in old @schedule.slots { slot.merge is none or @schedule.slots.has(slot) }
   }
 
-  // Only these two take runs for a merge, and they never give out the same id twice.
-  claim every pub method except [start_merge, start_catch_up] {
+  // A merge keeps its offer too, and the schedule holds its runs to that.
+  claim every pub method except [start_catch_up, finish_merge, cancel_merge] {
+    identical(@schedule.offers, old @schedule.offers)
+  }
+
+  // Only these two take runs for a merge, and they never give out the same id twice. That
+  // resize_run moves no run into or out of a merge is among its own claims.
+  claim every pub method except [start_merge, start_catch_up, resize_run] {
     every slot in @schedule.slots { slot.merge is none or (old @schedule.slots).has(slot) }
   }
 
@@ -260,6 +266,11 @@ pub fn Tuner.start_catch_up(edit self, offer: Size) -> Merge? {
     bytes <= offer and @reserved_bytes() == (old self).reserved_bytes() + bytes
   }
 
+  // Its runs are held to the offer from now on.
+  claim if result is some(merge) {
+    @schedule.offers.get(merge.id) == offer and @schedule.keeps_offers_of(old @schedule, merge.id)
+  }
+
   // Whichever merge is chosen, reads have lost its price, in tolls that no finished merge spent.
   claim if result is some(merge) {
     to_attos(@model.time_to_merge_a_byte()) * merge.runs.sum(run => run.bytes)
@@ -307,6 +318,7 @@ pub fn Tuner.finish_merge(edit self, id: MergeId, output: Run?, time: Elapsed? =
   }
 
   claim keeps_other_merges(old @schedule.slots, @schedule.slots, id)
+  claim @schedule.keeps_offers_of(old @schedule, id)
   claim if succeeds and (old @schedule).span_of(id) is some(span) {
     @runs()
       == (old self).runs()[..span.start]
@@ -339,6 +351,7 @@ pub fn Tuner.cancel_merge(edit self, id: MergeId) fails Refusal {
   claim @runs() == (old self).runs()
   claim if fails { identical(self, old self) }
   claim keeps_other_merges(old @schedule.slots, @schedule.slots, id)
+  claim @schedule.keeps_offers_of(old @schedule, id)
 
   @schedule.cancel(id)
 }
@@ -363,6 +376,25 @@ pub fn Tuner.remove_run(edit self, id: Int) fails Refusal {
 // can put a level over its limit. If it's being merged, it's refused a size that wouldn't fit in
 // the spare space, or in a catch-up merge's offer. Once that merge is canceled, any size will do.
 pub fn Tuner.resize_run(edit self, id: Int, bytes: Size) fails Refusal {
+  spec before = old @schedule.slots
+  claim succeeds == any slot in before {
+    slot.run.id == id and (old @schedule).has_room_for(slot, bytes - slot.run.bytes)
+  }
+
+  // A run is never refused a size for being smaller, or while it's in no merge.
+  claim every slot in before {
+    if slot.run.id == id and (bytes <= slot.run.bytes or slot.merge is none) { succeeds }
+  }
+
+  claim if fails or (old self).runs().has(Run { id, bytes }) { identical(self, old self) }
+
+  // Every run keeps its id, its place and its merge, and every other run keeps its size.
+  claim @schedule.slots.size == before.size
+  claim every at, slot in before {
+    @schedule.slots[at].merge == slot.merge
+      and @runs()[at] == if succeeds and slot.run.id == id { Run { id, bytes } } else { slot.run }
+  }
+
   @schedule.resize(id, bytes)
 }
 

@@ -58,6 +58,10 @@ pub type Schedule {
   // The merges in progress never need more than the spare space.
   claim space_needed(@slots) <= @spare
 
+  // No merge's runs hold more than was offered for it.
+  claim every id, offer in @offers { Int(id) < @merges_started and bytes_in(@slots, id) <= offer }
+  claim every method except [start_span, finish, cancel] { identical(@offers, old @offers) }
+
   // No two runs have the same id.
   claim every i in 0..@slots.size {
     every j in 0..i { @slots[i].run.id != @slots[j].run.id }
@@ -92,7 +96,14 @@ pub spec fn space_needed(slots: [Slot]) -> Int {
   slots.sum(slot => if slot.merge is none { 0 } else { slot.run.bytes })
 }
 
+// The bytes that an unfinished merge reads.
+pub spec fn bytes_in(slots: [Slot], id: MergeId) -> Int {
+  slots.sum(slot => if slot.merge == id { slot.run.bytes } else { 0 })
+}
+
 fn input_bytes(slots: [Slot], id: MergeId) -> i128 {
+  claim result == bytes_in(slots, id)
+
   total_bytes(slots.filter(slot => slot.merge == id))
 }
 
@@ -106,6 +117,11 @@ pub spec fn Schedule.keeps_room_of(self, before: [LevelLimit]) -> Bool {
     limit.in_force >= min(before[level].in_force, @levels[level].span(@slots).size())
       and limit.loose_in_force >= min(before[level].loose_in_force, @count_loose(level))
   }
+}
+
+// Whether every merge but this one has the offer that it had.
+pub spec fn Schedule.keeps_offers_of(self, before: Schedule, skipped: MergeId) -> Bool {
+  every id: MergeId { id == skipped or @offers.get(id) == before.offers.get(id) }
 }
 
 pub fn Schedule.new(take levels: List<Level>, limit: Limit, spare: Size) -> Schedule {
@@ -356,6 +372,10 @@ pub fn Schedule.start(edit self) -> Merge? {
 // Starts a merge of these runs, whether or not it's due. They can't grow past an offer.
 pub fn Schedule.start_span(edit self, span: Span, offer: Size? = none) -> Merge {
   proved require @can_merge(span)
+  proved require if offer is some(most) {
+    @slots[span.start..span.end].sum(slot => slot.run.bytes) <= most
+  }
+
   spec before = old @slots
 
   claim @spare == old @spare
@@ -368,6 +388,8 @@ pub fn Schedule.start_span(edit self, span: Span, offer: Size? = none) -> Merge 
         + before[span.end..]
 
   claim space_needed(@slots) == space_needed(before) + result.runs.sum(run => run.bytes)
+  claim @offers.get(result.id) == offer and @keeps_offers_of(old self, result.id)
+  claim if offer is none { identical(@offers, old @offers) }
 
   // The oldest run is in the level of the largest among itself and the newer ones.
   level = @top_level_of(@slots[span.start..])
@@ -381,6 +403,17 @@ pub fn Schedule.start_span(edit self, span: Span, offer: Size? = none) -> Merge 
   prove space_needed(before) == others
   prove space_needed(runs.map(run => Slot { run, merge: id })) == runs.sum(run => run.bytes)
   @slots.replace_range(span.start, span.end, runs.map(run => Slot { run, merge: id }))
+
+  // This merge reads just its own runs, and every other reads what it did.
+  prove bytes_in(before[..span.start], id) == 0 and bytes_in(before[span.end..], id) == 0
+  prove bytes_in(runs.map(run => Slot { run, merge: id }), id) == runs.sum(run => run.bytes)
+  prove bytes_in(@slots, id) == before[span.start..span.end].sum(slot => slot.run.bytes)
+  prove every other: MergeId {
+    other == id or bytes_in(@slots, other) <= bytes_in(before, other)
+  } by {
+    prove other == id or bytes_in(runs.map(run => Slot { run, merge: id }), other) == 0
+  }
+
   if offer is some(most) { @offers[id] = most }
   Merge { id, level, runs }
 }
@@ -413,7 +446,7 @@ pub fn Schedule.finish(edit self, id: MergeId, output: Run?) fails Refusal {
       and before.all(slot => slot.merge == id or slot.run.id != output?.id))
 
   claim if fails { identical(self, old self) }
-  claim @spare == old @spare
+  claim @spare == old @spare and @keeps_offers_of(old self, id)
   claim if succeeds and (old self).span_of(id) is some(span) {
     if output is some(run) {
       @slots == before[..span.start] + [Slot { run }] + before[span.end..]
@@ -441,6 +474,7 @@ pub fn Schedule.cancel(edit self, id: MergeId) fails Refusal {
   claim succeeds == (old @slots).any(slot => slot.merge == id)
   claim if fails { identical(self, old self) }
   claim @spare == old @spare and @slots.size == old @slots.size
+  claim @keeps_offers_of(old self, id)
   claim every at, slot in old @slots {
     @slots[at] == if slot.merge == id { Slot { run: slot.run } } else { slot }
   }
@@ -466,9 +500,29 @@ pub fn Schedule.remove(edit self, id: Int) -> ignorable Size fails Refusal {
   at
 }
 
+// Whether the merges in progress would still fit in the spare space, and in their offers, if this
+// run grew by this much.
+pub spec fn Schedule.has_room_for(self, slot: Slot, growth: Int) -> Bool {
+  merge = slot.merge else return true
+  space_needed(@slots) + growth <= @spare
+    and if @offers.get(merge) is some(offer) { bytes_in(@slots, merge) + growth <= offer }
+}
+
 // Gives a run a new size. If it's being merged, the merge still has to fit in the spare space, and
 // in any offer that it was started for.
 pub fn Schedule.resize(edit self, id: Int, bytes: Size) fails Refusal {
+  claim succeeds == any slot in old @slots {
+    slot.run.id == id and (old self).has_room_for(slot, bytes - slot.run.bytes)
+  }
+
+  claim if fails { identical(self, old self) }
+  claim identical(self, Schedule { ..old self, slots: @slots })
+  claim every at, slot in old @slots {
+    if succeeds and slot.run.id == id {
+      @slots == (old @slots).with_item_at(at, Slot { ..slot, run: Run { id, bytes } })
+    }
+  }
+
   at = @slots.find_where(slot => slot.run.id == id) else fail :unknown_run(id)
   if @slots[at].merge is some(merge) {
     growth = bytes - @slots[at].run.bytes
