@@ -1,5 +1,5 @@
-// Times catch-up merges in a store of 20,000 runs. Each time is the best of a few, so that a busy
-// machine doesn't fail it.
+// Times catch-up merges and new sizes in a store of 20,000 runs. Each time is the best of a few, so
+// that a busy machine doesn't fail it.
 import mergetuner { Operations, Options, Run, Tuner }
 
 const most_runs = 20_000
@@ -35,6 +35,16 @@ fn time_to_report(runs: Size) -> Duration {
   })
 }
 
+// The slowest run to resize is the newest, in a catch-up merge of the whole store.
+fn time_to_resize() -> Duration {
+  var tuner = opened(most_runs, :even)
+  tuner.observe(Operations { scans: 1000 })
+  if tuner.start_catch_up(ample)?.runs.size != most_runs { panic("the merge left runs out") }
+  best_time(() => {
+    tuner.resize_run(most_runs - 1, 2000) catch e { panic("the size was refused: {e}") }
+  })
+}
+
 fn main() -> u8 {
   var slowest = 0s, took_every_run = false
   for shape in Shape.all {
@@ -55,5 +65,7 @@ fn main() -> u8 {
   few = time_to_report(2)
   many = time_to_report(most_runs)
   Console.print("a preview and an ask: {slowest}; reports: {few} with 2 runs, {many} with 20,000")
-  if took_every_run and slowest < 50ms and many < few * 10 { 0 } else { 1 }
+  resizing = time_to_resize()
+  Console.print("a new size: {resizing}")
+  if took_every_run and max(slowest, resizing) < 50ms and many < few * 10 { 0 } else { 1 }
 }
