@@ -40,6 +40,7 @@ fn main() {
 | `Tuner.new(options)`, `Tuner.open(options, runs)` | Starts on an empty store, or on one that has these runs, oldest first. |
 | `observe(operations)` | Reports counts of writes, lookups and scans, and optionally the total time of the reads. Call it before your runs change, since the times are put down to the runs that you have now. |
 | `add_run(run)`, `remove_run(id)` | Reports a new run, or one that was dropped without a merge. |
+| `resize_run(id, bytes)` | Reports a run's new size, even while it's being merged. It's refused if that merge would outgrow the spare space or its offer. |
 | `start_merge()` | Returns the next *ordinary* merge, which a level's limit has brought due, or none. Call it again to run several at once. |
 | `start_catch_up(offer)` | Returns a *catch-up* merge that reads have paid for, and that reads at most `offer` bytes, or none. You can ask again while it's in progress. |
 | `preview_catch_up(offer)` | Gives the runs that asking would take, with their `saving` and `price` in microseconds, or none. It changes nothing. |
@@ -66,6 +67,16 @@ A store that keeps growing outgrows its spare space. A run is *stuck* when it ha
 
 The model learns the time that each run adds to a lookup and to a scan, the speed of merges, the bytes in a write, and how much each level loses to overwrites. Until it has a measurement, it uses a guess for a solid-state disk.
 
+### Runs that change size
+Call `resize_run` when a run grows or shrinks, even to zero. It keeps its id, its place in age and its toll, and every later answer uses the new size. It may change level and take older runs with it, which can bring an ordinary merge due. The model learns nothing from the call, and no limit changes.
+
+A run that's being merged stays in its merge, and the reserved space follows its size. But the merge can't outgrow what it was given, so two kinds of growth are refused, and leave the tuner with the old size:
+
+| Refusal | Why | Before you report the size again |
+|-|-|-|
+| `:over_offer(merge_id)` | This catch-up merge would read more than you offered for it. | Cancel that merge. |
+| `:spare_in_use(bytes)` | The merges in progress would need this much, which is more than the spare space. | Cancel a merge, or give more space. |
+
 ### Catch-up merges
 Only new runs bring ordinary merges due, so a store that's only read is never merged, and nor are older runs while all writes go to a few hot keys. For those, call `start_catch_up` when you have idle time. If you never do, nothing else changes.
 
@@ -88,7 +99,7 @@ demo/store.stet is a toy store to start from, and demo/main.stet takes it throug
     reading     28.51 s  45.75 s  39.55 s  28.76 s   [1, 1, 1, 1]
     total       75.10 s  94.87 s  79.51 s  68.26 s
 
-With the default options and six levels, `add_run` and `finish_merge` took about 15 µs, and `observe` about 30 ns. The first two took up to a millisecond with flushes far below `flush_bytes`, and a few milliseconds at the largest fanout and limit. Their time also grows with the number of runs, to about 0.3 ms for 20,000 stuck ones. That of `observe` doesn't. Asking for a catch-up merge, or previewing one, took about a millisecond with 20,000 runs.
+With the default options and six levels, `add_run` and `finish_merge` took about 15 µs, and `observe` about 30 ns. The first two took up to a millisecond with flushes far below `flush_bytes`, and a few milliseconds at the largest fanout and limit. Their time also grows with the number of runs, to about 0.3 ms for 20,000 stuck ones. That of `observe` doesn't. Asking for a catch-up merge, or previewing one, took about a millisecond with 20,000 runs, and `resize_run` about 0.1 ms.
 
 ## What's proved
 These hold for any options and any reports. The tuner can't see your store, so they're about the runs and sizes that you've told it of.
@@ -96,22 +107,23 @@ These hold for any options and any reports. The tuner can't see your store, so t
 - A merge takes two or more runs that are adjacent in age, and its output takes their place.
 - A merge only takes runs that are in no other merge, and keeps them until it's finished or canceled. A tuner never gives two merges the same id.
 - The inputs of the merges in progress never add up to more than the spare space, which only `set_spare_bytes` changes. That a merge needs no more than its inputs hold is assumed.
-- Adding, removing and merging runs changes no other run, and no two runs share an id. A report is refused exactly when it repeats a run's id, names an unknown run or merge, removes a run that's being merged, or cuts the spare space below what's in use. A refused report changes nothing.
+- Adding, removing, resizing and merging runs changes no other run, and no two runs share an id. A report is refused exactly when it repeats a run's id, names an unknown run or merge, removes a run that's being merged, cuts the spare space below what's in use, or grows a merge past the spare space or its offer. A refused report changes nothing.
+- A new size replaces that run's size, and changes no run's id, place in age, toll or merge. Reporting the size that a run already has changes nothing. A run can always shrink, and one that's in no merge can have any size.
 - Each run is in the level of the largest among itself and the newer runs. An ordinary merge only starts in a level that has more free runs than its limit, and more free loose runs than their own limit, and only takes that level's runs. If a level is over its limit without counting its stuck runs, and two of its adjacent runs are free and fit in the space that's left, there's a merge to start.
 - An ordinary merge takes enough runs to bring its level's free loose runs down to its target, unless the next older run is being merged, doesn't fit or is in another level. That's the last target from before the level went over its limit (with stuck runs, over both limits), or `highest_limit` if it had none. That a merge among stuck runs takes the newer ones that fit is only tested.
 - In a level with stuck runs, an ordinary merge doesn't strand a small run behind it. If the next older run is at most half the spare space, and could have been merged with the merge's oldest run, it would also fit with all of them. A level with no stuck runs can strand one.
-- Limits only change in `add_run` and `finish_merge`, and never fall below the number of runs in their level, or for the second limit, of loose runs. An ordinary merge that's due after any call would also have been due had that call changed no limit. Reporting operations doesn't change the next ordinary merge, and a store that has just been opened has none due. Opening raises no limit further than its level's runs need. This is about one call: a lower limit does bring on a merge once its level gains a run, from a flush, a merge or the removal of a newer, larger run. So can more space, or a removal, that frees some of a level's stuck runs.
+- Limits only change in `add_run` and `finish_merge`, and never fall below the number of runs in their level, or for the second limit, of loose runs. An ordinary merge that's due after any call would also have been due had that call changed no limit. Reporting operations doesn't change the next ordinary merge, and a store that has just been opened has none due. Opening raises no limit further than its level's runs need. This is about one call: a lower limit does bring on a merge once its level gains a run, from a flush, a merge, a new size or the removal of a newer, larger run. So can more space, a removal or a new size that frees some of a level's stuck runs.
 - After `add_run` or `finish_merge`, each limit in `levels()` is at its target, or is above it and no higher than its level's number of runs. The same goes for the second limit and the loose runs. Targets are within `lowest_limit` and `highest_limit`. Whether they're good targets is only tested.
 - What's been learned from operations only changes in `observe`, from flushes in `add_run`, and from merges in `finish_merge`. What each of those learns is only tested.
-- A catch-up merge never reads more than you offered. Given the tolls and the time to merge a byte, it's exactly the one that's described above, ties included, and there's none only if nothing that fits is earned or an ordinary merge could be started. Getting none changes nothing, and a preview names the same runs.
+- A catch-up merge never reads more than you offered, even if its runs grow. Given the tolls and the time to merge a byte, it's exactly the one that's described above, ties included, and there's none only if nothing that fits is earned or an ordinary merge could be started. Getting none changes nothing, and a preview names the same runs.
 - A toll starts at zero, stays with its run through every call, and only changes in `observe`, which raises every run's by as much. That this is the time that a run is believed to add is only tested, as is converting times from and to microseconds.
-- A catch-up merge's price is at most its saving. The tolls of the runs beyond the first, and the savings of all finished merges, never add up to more than reads have lost to the runs beyond the first. The sum of the prices over a store's life, with merges that overlap or are canceled, is only tested.
+- When a catch-up merge starts, its price is at most its saving. It isn't priced again, so one whose runs then grow can cost more than that. The tolls of the runs beyond the first, and the savings of all finished merges, never add up to more than reads have lost to the runs beyond the first. The sum of the prices over a store's life, with merges that overlap or are canceled, is only tested.
 
 ## What's only tested
-- The rules above about runs, space and limits, end to end, against a store of real values with several merges going at once. It works out from its own records how low and how high each limit can be, and checks the next merge against that after every report.
+- The rules above about runs, space and limits, end to end, against a store of real values with several merges going at once, and runs that change size. It works out from its own records how low and how high each limit can be, and checks the next merge against that after every report.
 - Catch-up merges, end to end, against a slow model that adds each read to each run's toll and tries every merge. It checks that the prices of those that weren't canceled never add up to more than reads have lost.
 - What catch-up merges save, counting what reads lose to runs beyond the first and the price of every merge. A loaded store of 16 runs that's scanned 1,000 times ends with one run, for under 20 ms where never asking costs 750 ms. Under hot keys it ends with at most 3 runs and not 11, at under a fifth of the cost. In a growing store with up to 10 lookups or scans a flush, asking after every flush costs at most 5% more than never asking.
-- That asking or previewing takes under 50 ms with 20,000 runs.
+- That asking, previewing or reporting a new size takes under 50 ms with 20,000 runs.
 - Which of a level's runs an ordinary merge takes, beyond the rules above, a merge's `level`, a level's `is_blocked`, and the reason that a refusal gives.
 - That a limit then reaches its target. Without catch-up merges, it only does in a level that goes on gaining runs, and where some are stuck, only the second limit does.
 - What a level that has outgrown the spare space costs. With room for 2 to 63 even flushes, a limit from 1 to 8 and no overwrites, each byte is rewritten at most half a time more than in a level with no stuck runs, and all but the newest few runs are over half the spare space. Heavy scans leave fewer runs than writes alone, and cost more rewriting. With overwrites, a run that stays just short of the spare space can still be rewritten for every flush under a limit of up to 5, and for every second flush under a limit of 6 to 8.
