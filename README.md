@@ -102,22 +102,39 @@ demo/store.stet is a toy store to start from, and demo/main.stet takes it throug
 With the default options and six levels, `add_run` and `finish_merge` took about 15 µs, and `observe` about 30 ns. The first two took up to a millisecond with flushes far below `flush_bytes`, and a few milliseconds at the largest fanout and limit. Their time also grows with the number of runs, to about 0.3 ms for 20,000 stuck ones. That of `observe` doesn't. Asking for a catch-up merge, or previewing one, took about a millisecond with 20,000 runs, and `resize_run` about 0.1 ms.
 
 ## What's proved
-These hold for any options and any reports. The tuner can't see your store, so they're about the runs and sizes that you've told it of.
+These hold for any options and any reports. The tuner can't see your store, so they're about the reports that it has accepted, and the times that it believes. If it refuses a run's new size and you don't cancel that run's merge, your real merge can outgrow the spare space or its offer. A run is *free* when it's in no unfinished merge.
 
-- A merge takes two or more runs that are adjacent in age, and its output takes their place.
-- A merge only takes runs that are in no other merge, and keeps them until it's finished or canceled. A tuner never gives two merges the same id.
+**Merges and space**
+- A merge takes two or more free runs that are adjacent in age, and keeps them until it's finished or canceled. Its output takes their place.
+- A tuner never gives two merges the same id.
 - The inputs of the merges in progress never add up to more than the spare space, which only `set_spare_bytes` changes. That a merge needs no more than its inputs hold is assumed.
-- Adding, removing, resizing and merging runs changes no other run, and no two runs share an id. A report is refused exactly when it repeats a run's id, names an unknown run or merge, removes a run that's being merged, cuts the spare space below what's in use, or grows a merge past the spare space or its offer. A refused report changes nothing.
-- A new size replaces that run's size, and changes no run's id, place in age, toll or merge. Reporting the size that a run already has changes nothing. A run can always shrink, and one that's in no merge can have any size.
-- Each run is in the level of the largest among itself and the newer runs. An ordinary merge only starts in a level that has more free runs than its limit, and more free loose runs than their own limit, and only takes that level's runs. If a level is over its limit without counting its stuck runs, and two of its adjacent runs are free and fit in the space that's left, there's a merge to start.
-- An ordinary merge takes enough runs to bring its level's free loose runs down to its target, unless the next older run is being merged, doesn't fit or is in another level. That's the last target from before the level went over its limit (with stuck runs, over both limits), or `highest_limit` if it had none. That a merge among stuck runs takes the newer ones that fit is only tested.
-- In a level with stuck runs, an ordinary merge doesn't strand a small run behind it. If the next older run is at most half the spare space, and could have been merged with the merge's oldest run, it would also fit with all of them. A level with no stuck runs can strand one.
-- Limits only change in `add_run` and `finish_merge`, and never fall below the number of runs in their level, or for the second limit, of loose runs. An ordinary merge that's due after any call would also have been due had that call changed no limit. Reporting operations doesn't change the next ordinary merge, and a store that has just been opened has none due. Opening raises no limit further than its level's runs need. This is about one call: a lower limit does bring on a merge once its level gains a run, from a flush, a merge, a new size or the removal of a newer, larger run. So can more space, a removal or a new size that frees some of a level's stuck runs.
-- After `add_run` or `finish_merge`, each limit in `levels()` is at its target, or is above it and no higher than its level's number of runs. The same goes for the second limit and the loose runs. Targets are within `lowest_limit` and `highest_limit`. Whether they're good targets is only tested.
+
+**Reports**
+- Adding, removing, resizing and merging runs changes no other run, and no two runs share an id.
+- A report is refused exactly when it would give two runs one id, names an unknown run or merge, removes a run that's being merged, cuts the spare space below what's in use, or grows a merge past the spare space or its offer. A refused report changes nothing.
+- A new size replaces that run's size, and changes no run's id, place in age, toll or merge. Reporting the size that a run already has changes nothing. A run can always shrink, and a free one can have any size.
 - What's been learned from operations only changes in `observe`, from flushes in `add_run`, and from merges in `finish_merge`. What each of those learns is only tested.
-- A catch-up merge never reads more than you offered, even if its runs grow. Given the tolls and the time to merge a byte, it's exactly the one that's described above, ties included, and there's none only if nothing that fits is earned or an ordinary merge could be started. Getting none changes nothing, and a preview names the same runs.
-- A toll starts at zero, stays with its run through every call, and only changes in `observe`, which raises every run's by as much. That this is the time that a run is believed to add is only tested, as is converting times from and to microseconds.
-- When a catch-up merge starts, its price is at most its saving. It isn't priced again, so one whose runs then grow can cost more than that. The tolls of the runs beyond the first, and the savings of all finished merges, never add up to more than reads have lost to the runs beyond the first. The sum of the prices over a store's life, with merges that overlap or are canceled, is only tested.
+
+**Ordinary merges**
+- Each run is in the level of the largest among itself and the newer runs.
+- An ordinary merge takes runs from just one level. It only starts if that level has more free runs than its limit, and more free loose runs than its second limit.
+- There's a merge to start whenever a level has more free loose runs than the limit in `levels()`, and two of them are adjacent and fit in the space that's left.
+- A merge takes enough runs to bring its level's free loose runs down to a target, unless the next older run is being merged, doesn't fit or is in another level. That may not be the target that `levels()` gives now: it's the one from the last `add_run` or `finish_merge` before the level went over its limit (with stuck runs, over both), or else `highest_limit`. Which target it uses is only partly proved.
+- In a level with stuck runs, a merge doesn't strand a small run behind it. If the next older run is at most half the spare space, and could have been merged with the merge's oldest run, it would also fit with all of them. That it takes the newer runs that fit is only tested. A level with no stuck runs can strand one.
+
+**Limits**
+- Limits only change in `add_run` and `finish_merge`. They never fall below the number of runs in their level, or for the second limit, of loose runs.
+- Changing a limit brings no merge due in the same call, and reporting operations doesn't change the next ordinary merge. But a lower limit can bring one on later, even of the whole store, when its level gains a run or some of its stuck runs come loose. A flush, a merge, a new size, a removal or more space can lead to that.
+- A store that has just been opened has no ordinary merge due. Its limits are only above `highest_limit` as far as their levels' runs need.
+- After `add_run` or `finish_merge`, each limit in `levels()` is at its target, or is above it and no higher than its level's number of runs. The same goes for the second limit and the loose runs. So a limit can stay above its target for as long as its level keeps that many runs.
+- Targets are within `lowest_limit` and `highest_limit`. Whether they're good targets is only tested.
+
+**Catch-up merges**
+- A catch-up merge's runs never add up to more than you offered, since a size that would take them past it is refused.
+- Given the tolls and the time to merge a byte, the merge is exactly the one that's described above, ties included. There's none only if nothing that fits is earned, or an ordinary merge could be started. Getting none changes nothing, and a preview names the same runs.
+- A toll starts at zero, stays with its run, and only changes in `observe`, which raises every run's by the same amount. That this is the time that a run is believed to add is only tested, as is converting times from and to microseconds.
+- When a catch-up merge starts, its price is at most its saving. It isn't priced again, so one whose runs then grow can cost far more.
+- No toll is spent twice: the savings of all finished merges, and the tolls of the runs beyond the first, never add up to more than reads have lost to the runs beyond the first. That the same goes for the prices, over a store's life, is only tested.
 
 ## What's only tested
 - The rules above about runs, space and limits, end to end, against a store of real values with several merges going at once, and runs that change size. It works out from its own records how low and how high each limit can be, and checks the next merge against that after every report.
