@@ -1,19 +1,18 @@
 # Notes
 
 ## Open questions
-1. Should a run that's being merged be allowed to grow past the spare space, or past a catch-up merge's offer? The ticket on new sizes has a merge follow its runs' sizes, with no exception, but rules 3 and 9 forbid those two cases. The rules were kept, so such a size is refused.
-2. Should a catch-up merge's price rise when its runs grow? It's taken to be set when the merge starts, as it already is when the speed of merges is learned anew. So rule 8 refuses no size, and a merge whose runs grow within the offer can cost more than reads paid for it.
+There are none.
 
 ## Rules that must always hold
 1. A merge takes two or more runs that are next to each other in age, and its output takes their place, so an old value never hides a newer one.
 2. No run is in two unfinished merges.
-3. The merges in progress never need more than the spare space.
+3. The merges in progress never need more than the spare space, so a run's growth past it is refused.
 4. A change of limits alone never starts a rewrite of my whole store.
 5. The tuner never loses or invents a run, and a report that it refuses changes nothing.
 6. A level that's over its limit, not counting its stuck runs, gets a merge if there's room for one.
 7. The limits follow my workload: more reads mean fewer runs, and more writes mean less rewriting, also in a level that has outgrown the spare space.
-8. My reads pay for every catch-up merge: the prices of those that I haven't canceled never add up to more than reads have lost to the runs beyond the first.
-9. A catch-up merge never reads more than I offered.
+8. My reads pay for every catch-up merge: the prices of those that I haven't canceled never add up to more than reads have lost to the runs beyond the first. A merge's price is set when it starts, even if its runs then grow.
+9. A catch-up merge never reads more than I offered, so a run's growth past the offer is refused.
 10. If I never ask for a catch-up merge, tolls change no answer but a preview's.
 
 An *ordinary* merge is one that a level's limit brings due. A *catch-up* merge is one that I ask for, and that reads have earned. Rules 1 to 5 cover both.
@@ -50,7 +49,7 @@ A run is *stuck* when it has a neighbor in its level, and wouldn't fit in the wh
 - The `tuned` forecast, and the cost of a write `now`, predict ordinary merges only, and assume that those have room and keep up. The `tuned` forecast adds the runs that are stuck now, but none that will be, and the cost of a write `now` uses the loose runs' limit in a level that has stuck ones. While the store is growing, the cost of a write includes merges that are still to come.
 - For flushes of less than 1/256 of level 0's size, the forecast of rewriting is rough. It's lowest for high limits, and when many writes are overwritten.
 - Each reported lookup or scan adds to the *toll* of every run, even one that's being merged, the time that a run is believed to add to that read once the report has been learned from. A toll starts at zero when its run is added, comes out of a merge or is in a store that's opened. It doesn't fade, and outlasts a canceled merge.
-- Two or more free runs that are adjacent in age have *earned* a merge if their *saving*, the tolls of all but the oldest, is above zero and at least their *price*, which is their bytes times the time that merging a byte is now believed to take. A merge's price is set when it starts.
+- Two or more free runs that are adjacent in age have *earned* a merge if their *saving*, the tolls of all but the oldest, is above zero and at least their *price*, which is their bytes times the time that merging a byte is now believed to take.
 - A catch-up merge is the earned one, within the offer and the spare space that's left, whose saving exceeds its price by the most. Ties go to the older start, and then to the longer merge. Limits and targets don't restrict it, and its level is that of its oldest run.
 - There's no catch-up merge while an ordinary one could be started, but a blocked level doesn't hold one up. A preview, or an ask that gets none, changes nothing.
 - The time that a run adds to one read, and the time to merge one byte, are each rounded to the nearest 10^-12 µs. Tolls, savings and prices are exact from there, so a saving that just equals its price has earned the merge.
