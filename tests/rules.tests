@@ -44,6 +44,8 @@ type Store {
   bounds: List<Bounds>,
   // The same for the limit on the runs that aren't stuck, which can fall further.
   loose_bounds: List<Bounds>,
+  // For each level, the others that were merged while it could have been, since its own last merge.
+  overtaken_by: List<Set<Int>> = List.filled(level_count, Set<Int>()),
   spare: Size = 30,
   tables: List<Table> = [],
   merges: List<Merge> = [],
@@ -114,7 +116,21 @@ fn Store.shift_mix(edit self, done: Operations) {
 
 fn Store.start(edit self) {
   merge = @tuner.start_merge() else return @expect_nothing_to_merge()
+  @check_no_level_starves(merge)
   @begin(merge)
+}
+
+// However seldom the store asks, and whatever it reports in between, a level that has a merge to
+// start never waits for the same other level twice.
+fn Store.check_no_level_starves(edit self, started: Merge) {
+  for level, status in @tuner.levels() {
+    if level == started.level {
+      @overtaken_by[level].clear()
+    } else if @count_idle_loose(level) > status.limit and @has_room_to_merge(level) {
+      expect not @overtaken_by[level].has(started.level)
+      @overtaken_by[level].add(started.level)
+    }
+  }
 }
 
 // Which merge has been earned is checked in tolls.tests.
@@ -324,6 +340,7 @@ fn Store.apply(edit self, step: Step) {
     :reopen => {
       @merges.clear()
       @offers.clear()
+      for edit others in @overtaken_by { others.clear() }
       @tuner = Tuner.open(options(@policy, @spare), @tables.map(table => table.run()))
       @bounds =
         List.filled_by(level_count, level => exactly(max(@policy.highest, @held(level).size)))
