@@ -1,7 +1,7 @@
 # Notes
 
 ## Open questions
-There are none.
+1. Should other levels hold back, so that one which needs nearly all of the spare space gets it? Today they don't, by rule 6, and that level is reported as blocked. With two threads that are never idle together, it can gain runs without end: 1 GB of live data, a flush of 4 MB every 80 ms, heavy scans and 2 GB to spare reached 18 GB, where one thread or 4 GB to spare held about 3 GB. Rule 11 is taken to be about threads, and not about space.
 
 ## Rules that must always hold
 1. A merge takes two or more runs that are next to each other in age, and its output takes their place, so an old value never hides a newer one.
@@ -14,6 +14,7 @@ There are none.
 8. My reads pay for every catch-up merge: the prices of those that I haven't canceled never add up to more than reads have lost to the runs beyond the first. A merge's price is set when it starts, even if its runs then grow.
 9. A catch-up merge never reads more than I offered, so a run's growth past the offer is refused.
 10. If I never ask for a catch-up merge, tolls change no answer but a preview's.
+11. No level gains runs without end just because other levels keep taking my merge threads.
 
 An *ordinary* merge is one that a level's limit brings due. A *catch-up* merge is one that I ask for, and that reads have earned. Rules 1 to 5 cover both.
 
@@ -39,7 +40,7 @@ A run is *stuck* when it has a neighbor in its level, and wouldn't fit in the wh
 - The limit in `levels()` counts stuck runs, so they keep it from falling, and more space doesn't start a merge in a level that's within it. Loose runs have a second limit, which isn't reported. A merge is due once the level is over both.
 - While a level is due a merge, a new target doesn't change which runs it takes, though a higher one can call the merge off. Nor does it change the merge that more space would start by freeing all of a blocked level's stuck runs.
 - What a merge loses to overwrites is learned for the level of its largest input.
-- When several levels are due, the lowest goes first. A level with no room for any merge is passed over.
+- Levels take turns. When several are due, the one whose last ordinary merge started longest ago goes first, even if that merge was canceled. Those that have had none since the tuner was made go before the rest, lowest first. A level with no room for any merge is passed over, and keeps its place. A catch-up merge uses no turn.
 - A merge's output may reuse the id of one of its inputs, and is accepted even if it's larger than they were. A merge's id is never reused by that tuner, so a second report of it is refused.
 - A run that's being merged can't be removed.
 - Until operations are reported, the store is taken to be only written to.

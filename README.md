@@ -41,7 +41,7 @@ fn main() {
 | `observe(operations)` | Reports counts of writes, lookups and scans, and optionally the total time of the reads. Call it before your runs change, since the times are put down to the runs that you have now. |
 | `add_run(run)`, `remove_run(id)` | Reports a new run, or one that was dropped without a merge. |
 | `resize_run(id, bytes)` | Reports a run's new size, even while it's being merged. It's refused if that merge would outgrow the spare space or its offer. |
-| `start_merge()` | Returns the next *ordinary* merge, which a level's limit has brought due, or none. Call it again to run several at once. |
+| `start_merge()` | Returns the next *ordinary* merge, which a level's limit has brought due, or none. Call it again to run several at once. Levels that are due take turns, so one merge thread serves them all. |
 | `start_catch_up(offer)` | Returns a *catch-up* merge that reads have paid for, and that reads at most `offer` bytes, or none. You can ask again while it's in progress. |
 | `preview_catch_up(offer)` | Gives the runs that asking would take, with their `saving` and `price` in microseconds, or none. It changes nothing. |
 | `finish_merge(id, output, time)`, `cancel_merge(id)` | Ends a merge of either kind. The output is none if nothing was left, and the time is optional. |
@@ -119,6 +119,7 @@ These hold for any options and any reports. The tuner can't see your store, so t
 - Each run is in the level of the largest among itself and the newer runs.
 - An ordinary merge takes runs from just one level. It only starts if that level has more free runs than its limit, and more free loose runs than its second limit.
 - There's a merge to start whenever a level has more free loose runs than the limit in `levels()`, and two of them are adjacent and fit in the space that's left.
+- Of the levels that have a merge to start, the one whose last ordinary merge started longest ago goes first. So between two of its own merges, a level that has one to start waits for each other level at most once. That doesn't make your threads fast enough, or keep space for it.
 - A merge takes enough runs to bring its level's free loose runs down to a target, unless the next older run is being merged, doesn't fit or is in another level. That may not be the target that `levels()` gives now: it's the one from the last `add_run` or `finish_merge` before the level went over its limit (with stuck runs, over both), or else `highest_limit`. Which target it uses is only partly proved.
 - In a level with stuck runs, a merge doesn't strand a small run behind it. If the next older run is at most half the spare space, and could have been merged with the merge's oldest run, it would also fit with all of them. That it takes the newer runs that fit is only tested. A level with no stuck runs can strand one.
 
@@ -138,6 +139,7 @@ These hold for any options and any reports. The tuner can't see your store, so t
 
 ## What's only tested
 - The rules above about runs, space and limits, end to end, against a store of real values with several merges going at once, and runs that change size. It works out from its own records how low and how high each limit can be, and checks the next merge against that after every report.
+- That taking turns keeps a store small. With 1 GB of live data, heavy scans, a flush of 4 MB every 120 ms and one or two threads that merge 100 MB a second, it ends 5,000 flushes under 6 GB, with a mean of at most 150 runs.
 - Catch-up merges, end to end, against a slow model that adds each read to each run's toll and tries every merge. It checks that the prices of those that weren't canceled never add up to more than reads have lost.
 - What catch-up merges save, counting what reads lose to runs beyond the first and the price of every merge. A loaded store of 16 runs that's scanned 1,000 times ends with one run, for under 20 ms where never asking costs 750 ms. Under hot keys it ends with at most 3 runs and not 11, at under a fifth of the cost. In a growing store with up to 10 lookups or scans a flush, asking after every flush costs at most 5% more than never asking.
 - That asking, previewing or reporting a new size takes under 50 ms with 20,000 runs.

@@ -22,6 +22,14 @@ pub spec fn covers_every_size(levels: [Level]) -> Bool {
     and every at in 1..levels.size { levels[at].floor == levels[at - 1].ceiling }
 }
 
+// The levels after this one, up to the end that's given, are all for larger runs.
+pub proof fn rises_after(levels: [Level], at: Int, end: Int) {
+  require covers_every_size(levels) and 0 <= at < end <= levels.size
+  claim every higher in at + 1..end { levels[higher].floor >= levels[at].ceiling }
+
+  if end > at + 1 { rises_after(levels, at, end - 1) }
+}
+
 // Whether level 0 ends at a fanout of flushes, and each other level at a fanout of its own floor.
 pub spec fn divides_by(levels: [Level], flush_bytes: Int, fanout: Int) -> Bool {
   every at, level in levels {

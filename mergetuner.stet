@@ -97,6 +97,9 @@ pub type Tuner { options: Options, schedule: Schedule, model: Model, tolls: Toll
 
   claim every method { @schedule.merges_started >= old @schedule.merges_started }
 
+  // The order in which levels get their merges only changes when one of them does.
+  claim every pub method except [start_merge] { @schedule.last_turns == old @schedule.last_turns }
+
   // The spare space is always what the store last said that it was.
   claim every method except [set_spare_bytes] { @spare_bytes() == (old self).spare_bytes() }
 
@@ -207,6 +210,7 @@ pub fn Tuner.add_run(edit self, run: Run) fails Refusal {
 
 // Returns the next ordinary merge to perform, if one is due and there's room for it. It's in
 // progress from now until it's finished or canceled. Call this again to run several merges at once.
+// If several levels have one, it's from the level whose last ordinary merge started longest ago.
 pub fn Tuner.start_merge(edit self) -> Merge? {
   claim @runs() == (old self).runs()
   claim (result is none) == ((old @schedule).due() is none)
@@ -231,6 +235,19 @@ pub fn Tuner.start_merge(edit self) -> Merge? {
   // All of their size is set aside.
   claim if result is some(merge) {
     @reserved_bytes() == (old self).reserved_bytes() + merge.runs.sum(run => run.bytes)
+  }
+
+  // No level starves. It only waits for one that was ahead of it, which is then behind it, and no
+  // other level gets ahead of it meanwhile.
+  spec before = old @schedule
+  claim every waiting in 0..before.levels.size {
+    if before.due() is some(due) and due.level != waiting {
+      (before.due_in(waiting) is none or before.goes_before(due.level, waiting))
+        and every other in 0..before.levels.size {
+          @schedule.goes_before(other, waiting)
+            == (before.goes_before(other, waiting) and other != due.level)
+        }
+    }
   }
 
   @schedule.start()

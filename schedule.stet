@@ -1,6 +1,6 @@
 // Keeps track of the runs and the unfinished merges, and says which merge is due. The rules that
 // keep a store safe are all here, and hold whichever limits the cost model picks.
-import ./levels { Census, Level, census, covers_every_size }
+import ./levels { Census, Level, census, covers_every_size, rises_after }
 import ./runs { MergeId, Run, Slot, Span, total_bytes }
 
 // How many runs a level may hold without a merge coming due.
@@ -52,7 +52,9 @@ pub type Schedule {
   pub readonly merges_started: Int,
   // The most that each unfinished catch-up merge may read.
   pub readonly offers: Map<MergeId, Size>,
-} where limits.size == levels.size
+  // For each level, what merges_started was just after its latest ordinary merge started, or 0.
+  pub readonly last_turns: List<Int>,
+} where limits.size == levels.size and last_turns.size == levels.size
   claim covers_every_size(@levels)
 
   // The merges in progress never need more than the spare space.
@@ -83,6 +85,10 @@ pub type Schedule {
 
   // Merges are numbered in the order that they start, so a late report can't end the wrong one.
   claim every method except [start, start_span] { @merges_started == old @merges_started }
+
+  // A level only loses its place in the line by being given an ordinary merge.
+  claim @merges_started >= 0 and every turn in @last_turns { turn <= @merges_started }
+  claim every method except [start] { @last_turns == old @last_turns }
 
   // Nothing else changes a limit, since one that fell could start a rewrite of the whole store.
   claim every method except [restore, move_limits] { @limits == old @limits }
@@ -130,7 +136,8 @@ pub fn Schedule.new(take levels: List<Level>, limit: Limit, spare: Size) -> Sche
 
   first = LevelLimit { in_force: limit, goal: limit, loose_in_force: limit, loose_goal: limit }
   limits = List.filled(levels.size, first)
-  Schedule { levels, limits, slots: [], spare, merges_started: 0, offers: Map() }
+  last_turns = List.filled(levels.size, 0)
+  Schedule { levels, limits, slots: [], spare, merges_started: 0, offers: Map(), last_turns }
 }
 
 pub fn Schedule.reserved(self) -> Size {
@@ -320,16 +327,38 @@ pub fn Schedule.due_in(self, level: Size) -> Span? {
   Span { start: span.start + chosen.start, end: span.start + chosen.end }
 }
 
-// The lowest level goes first, since its merges remove the most runs for the bytes that they write.
+// Levels take turns, since one that's due again by the time each of its merges ends could otherwise
+// keep a store's only thread. Of those that have never had a turn, the lowest goes first.
+pub fn Schedule.goes_before(self, level: Size, other: Size) -> Bool {
+  require level < @levels.size and other < @levels.size
+
+  (@last_turns[level], level) < (@last_turns[other], other)
+}
+
+// Returns the merge of the first level in line that has one to start.
 pub fn Schedule.due(self) -> Due? {
   claim if result is some(due) { due.level < @levels.size and @due_in(due.level) == due.span }
-  claim every level in 0..(result?.level else @levels.size) { @due_in(level) is none }
-
-  for level in 0..@levels.size {
-    if @due_in(level) is some(span) { return Due { level, span } }
+  claim every level in 0..@levels.size {
+    @due_in(level) is none or (result is some(due) and not @goes_before(level, due.level))
   }
 
-  none
+  // It would take a pass over every run to find that each level above this one is empty.
+  top = @top_level_of(@slots)
+  proof rises_after(@levels, top, @levels.size)
+  prove every level in top + 1..@levels.size { @due_in(level) is none }
+
+  var first: Due? = none
+  for level in 0..top + 1 {
+    invariant if first is some(due) { due.level < level and @due_in(due.level) == due.span }
+    invariant every done in 0..level {
+      @due_in(done) is none or (first is some(due) and not @goes_before(done, due.level))
+    }
+
+    if first is some(due) and @goes_before(due.level, level) { continue }
+    if @due_in(level) is some(span) { first = Due { level, span } }
+  }
+
+  first
 }
 
 // Whether these are two or more runs that no merge has taken, and that fit in the space that's
@@ -365,8 +394,14 @@ pub fn Schedule.start(edit self) -> Merge? {
     space_needed(@slots) == space_needed(before) + merge.runs.sum(run => run.bytes)
   }
 
+  claim if (old self).due() is some(due) {
+    @last_turns == (old @last_turns).with_item_at(due.level, @merges_started)
+  }
+
   due = try @due()
-  @start_span(due.span)
+  merge = @start_span(due.span)
+  @last_turns[due.level] = @merges_started
+  merge
 }
 
 // Starts a merge of these runs, whether or not it's due. They can't grow past an offer.

@@ -34,12 +34,28 @@ test "an output may be missing, be larger than its inputs or reuse an input's id
   expect schedule.ids() == if output is none { [0] } else { [0, 1] }
 }
 
-test "the lowest level goes first, and another waits until there's room for it" {
+test "at first the lowest level goes first, and another waits until there's room for it" {
   var schedule = holding([100, 100, 10, 10], 1, spare: 219)
   small = schedule.must_start()
   expect small.level == 0 and schedule.start() is none
   schedule.finish(small.id, Run { id: 9, bytes: 20 })
   expect schedule.must_start().ids() == [0, 1]
+}
+
+test "a level that has had a turn goes behind the others, even if its merge was canceled" {
+  var schedule = holding([1000, 1000, 100, 100, 10, 10], 1)
+  for level in [0, 1, 2, 0, 1, 2] {
+    merge = schedule.must_start()
+    expect merge.level == level
+    schedule.cancel(merge.id)
+  }
+}
+
+test "a level that's passed over for lack of room keeps its place in the line" {
+  var schedule = holding([1000, 1000, 100, 100, 10, 10], 1, spare: 200)
+  for _ in 0..3 { schedule.cancel(schedule.must_start().id) }
+  schedule.set_spare(2000)
+  expect schedule.must_start().level == 2
 }
 
 test "merges can finish in any order" {

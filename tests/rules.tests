@@ -44,6 +44,8 @@ type Store {
   bounds: List<Bounds>,
   // The same for the limit on the runs that aren't stuck, which can fall further.
   loose_bounds: List<Bounds>,
+  // The levels, from the one that has gone longest without starting an ordinary merge.
+  line: List<Int> = [0, 1, 2],
   // For each level, the others that were merged while it could have been, since its own last merge.
   overtaken_by: List<Set<Int>> = List.filled(level_count, Set<Int>()),
   spare: Size = 30,
@@ -117,6 +119,7 @@ fn Store.shift_mix(edit self, done: Operations) {
 fn Store.start(edit self) {
   merge = @tuner.start_merge() else return @expect_nothing_to_merge()
   @check_no_level_starves(merge)
+  @line = @line.filter(level => level != merge.level) + [merge.level]
   @begin(merge)
 }
 
@@ -219,7 +222,8 @@ fn Store.check_next_merge(edit self) {
     expect @count_idle_loose(merge.level) > @loose_bounds[merge.level].least
   }
 
-  for passed_over in 0..(next?.level else level_count) {
+  for passed_over in @line {
+    if passed_over == next?.level { break }
     if not @has_room_to_merge(passed_over) { continue }
     idle = @idle(passed_over).size
     loose = @count_idle_loose(passed_over)
@@ -340,6 +344,7 @@ fn Store.apply(edit self, step: Step) {
     :reopen => {
       @merges.clear()
       @offers.clear()
+      @line.sort()
       for edit others in @overtaken_by { others.clear() }
       @tuner = Tuner.open(options(@policy, @spare), @tables.map(table => table.run()))
       @bounds =
