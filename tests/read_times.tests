@@ -1,22 +1,36 @@
 // Checks what a store's timed reads make the tuner believe that a run costs.
-import mergetuner { CatchUp, Operations, Options, Run, Tuner }
+import mergetuner { CatchUp, Costs, Operations, Options, Run, Tuner }
 
 const ample = 1_000_000_000_000
 const flush_bytes = 4_000_000
 const usual = Options { flush_bytes, spare_bytes: ample }
 
-type Kind = lookup | scan
+// The least that a run may be believed to add, in microseconds.
+table Kind | least: F64 {
+  lookup   | 0.02
+  scan     | 0.5
+}
 
 fn opened(runs: Size, options: Options = usual) -> Tuner {
   Tuner.open(options, List.filled_by(runs, id => Run { id, bytes: options.flush_bytes }))
 }
 
+fn Kind.reads(self, count: Size, time: mergetuner.Elapsed? = none) -> Operations {
+  match self {
+    :lookup => Operations { lookups: count, lookup_time: time }
+    :scan => Operations { scans: count, scan_time: time }
+  }
+}
+
+fn Kind.cost_in(self, costs: Costs) -> F64 {
+  match self {
+    :lookup => costs.lookup
+    :scan => costs.scan
+  }
+}
+
 fn Tuner.time_reads(edit self, kind: Kind, reads: Size, micros_each: Size) {
-  time = 1us * (reads * micros_each)
-  @observe(match kind {
-    :lookup => Operations { lookups: reads, lookup_time: time }
-    :scan => Operations { scans: reads, scan_time: time }
-  })
+  @observe(kind.reads(reads, 1us * (reads * micros_each)))
 }
 
 fn Tuner.must_preview(self) -> CatchUp {
@@ -36,10 +50,66 @@ test "one slow report doesn't stop catch-up merges for good" {
   expect tuner.preview_catch_up(ample)?.runs == tuner.runs()
   CatchUp { saving, price, .. } = tuner.must_preview()
   expect price == 280_000.0 and 3_000_000.0 <= saving <= 3_010_000.0
+  expect tuner.levels()[0].target < 7
 }
 
 test "the runs together never account for more than all of a read's time" {
   var tuner = opened(10, Options { ..usual, flush_bytes: 1000 })
   tuner.time_reads(:scan, 1000, 1)
   expect tuner.must_preview() == CatchUp { runs: tuner.runs(), saving: 900.0, price: 100.0 }
+}
+
+// No ordinary merge comes due in a store of up to eight runs.
+const fixed_at_8 = Options { flush_bytes: 1000, spare_bytes: ample, lowest_limit: 8 }
+
+type FewRuns = Size where 1 <= it <= 6
+type Reads = Size where 1 <= it <= 1_000_000_000
+
+data Timed { runs: FewRuns, reads: Reads, micros_each: u16 }
+
+fn Tuner.set_runs(edit self, runs: FewRuns) {
+  for id in @runs().size..runs { @add_run(Run { id, bytes: 1000 }) }
+  for id in runs..@runs().size { @remove_run(id) }
+}
+
+// Finds what a run is believed to add from the toll of one read, and checks that the forecast
+// agrees. Only the two empty runs fit in an offer of nothing.
+fn Tuner.belief(self, kind: Kind) -> F64 {
+  var probe = copy self
+  for id in [-1, -2] { probe.add_run(Run { id, bytes: 0 }) }
+  probe.observe(kind.reads(1))
+  toll = probe.preview_catch_up(0)?.saving else 0.0
+  added = kind.cost_in(probe.forecast().now) - kind.cost_in(@forecast().now)
+  expect is_about(added, 2.0 * toll)
+  toll
+}
+
+fn is_about(a: F64, b: F64) -> Bool { (a - b).abs() < 0.000_001 }
+
+type History = List<Timed> where it.size <= 12
+
+test "whatever the times, a run is never believed to be free, or to cost more than its share" (
+  kind: Kind,
+  history: History,
+) {
+  var tuner = Tuner.new(fixed_at_8), least = kind.least, most = 0.0
+  for timed in history {
+    tuner.set_runs(timed.runs)
+    tuner.time_reads(kind, timed.reads, timed.micros_each)
+    share = F64(timed.micros_each) / F64(timed.runs)
+    least = min(least, share)
+    most = max(most, share)
+    expect least - 0.000_001 < tuner.belief(kind) < most + 0.000_001
+  }
+}
+
+test "reads that get faster with more runs leave each run at a hundredth of the guess" {
+  kind = each(Kind.all)
+  var tuner = Tuner.new(fixed_at_8)
+  for runs in 1..=3 {
+    tuner.set_runs(runs)
+    tuner.time_reads(kind, 100, 500 - 100 * runs)
+  }
+
+  expect tuner.belief(kind) == kind.least
 }
