@@ -15,6 +15,7 @@
 9. A catch-up merge never reads more than I offered, so a run's growth past the offer is refused.
 10. If I never ask for a catch-up merge, tolls change no answer but a preview's.
 11. No level gains runs without end just because other levels keep taking my merge threads.
+12. No run is believed to be free while my reads take measurable time.
 
 An *ordinary* merge is one that a level's limit brings due. A *catch-up* merge is one that I ask for, and that reads have earned. Rules 1 to 5 cover both.
 
@@ -32,6 +33,7 @@ A run is *stuck* when it has a neighbor in its level, and wouldn't fit in the wh
 - A run that moves down a level is an arrival. Dropping a large run, or merging it into a small one, moves the older, smaller runs down to the level of their own size. If that puts the level over its limit, it's merged, even with no new writes, and even if it's the whole store.
 - A new size may move its run up or down a level, and take older runs with it. Those are arrivals too.
 - The tuner doesn't try limits just to measure them. It learns what a run costs a read from changes in the number of runs, so a small store that always has one run keeps the guess, and may keep a limit of 1 that it doesn't need.
+- A run is never believed to add less than a hundredth of the guess, which is 0.02 µs for a lookup and 0.5 µs for a scan, unless the runs together would then account for more than all of a read's time. That goes by the recent means of the time and of the number of runs. Tolls, targets and forecasts all use this belief.
 - Level 0 is for runs of less than `flush_bytes` × `fanout`. A run that's older than a larger one is in the larger one's level.
 - Runs that are being merged don't count against their level's limit.
 - In a level with no stuck runs, an ordinary merge starts from the two newest free runs that fit. It takes older ones until the level would be down to its target, and then each one that it would at least double, or all that fit if the level has enough data to make a run for the next. If it runs out of room it may strand a small run behind it, and that can repeat.

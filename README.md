@@ -67,6 +67,8 @@ A store that keeps growing outgrows its spare space. A run is *stuck* when it ha
 
 The model learns the time that each run adds to a lookup and to a scan, the speed of merges, the bytes in a write, and how much each level loses to overwrites. Until it has a measurement, it uses a guess for a solid-state disk.
 
+A run is never believed to add less than a hundredth of that guess, which is 0.02 µs for a lookup and 0.5 µs for a scan, unless the runs together would then account for more than all of a read's time. **Misleading times, as from a cold cache, can still put a merge off until reads have lost far more than its price.** If a run really adds 50 µs to a scan and is believed to add 0.5, they lose a hundred times the price first.
+
 ### Runs that change size
 Call `resize_run` when a run grows or shrinks, even to zero. It keeps its id, its place in age and its toll, and every later answer uses the new size. It may change level and take older runs with it, which can bring an ordinary merge due. The model learns nothing from the call, and no limit changes.
 
@@ -142,6 +144,7 @@ These hold for any options and any reports. The tuner can't see your store, so t
 - That taking turns keeps a store small. With 1 GB of live data, heavy scans, a flush of 4 MB every 120 ms and one or two threads that merge 100 MB a second, it ends 5,000 flushes under 6 GB, with a mean of at most 150 runs.
 - Catch-up merges, end to end, against a slow model that adds each read to each run's toll and tries every merge. It checks that the prices of those that weren't canceled never add up to more than reads have lost.
 - What catch-up merges save, counting what reads lose to runs beyond the first and the price of every merge. A loaded store of 16 runs that's scanned 1,000 times ends with one run, for under 20 ms where never asking costs 750 ms. Under hot keys it ends with at most 3 runs and not 11, at under a fifth of the cost. In a growing store with up to 10 lookups or scans a flush, asking after every flush costs at most 5% more than never asking.
+- That no run is believed to be free while reads take measurable time, whatever times are reported, and that tolls and forecasts use the same belief.
 - That asking, previewing or reporting a new size takes under 50 ms with 20,000 runs.
 - Which of a level's runs an ordinary merge takes, beyond the rules above, a merge's `level`, a level's `is_blocked`, and the reason that a refusal gives.
 - That a limit then reaches its target. Without catch-up merges, it only does in a level that goes on gaining runs, and where some are stuck, only the second limit does.

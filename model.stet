@@ -5,7 +5,7 @@ import ./runs { Slot, total_bytes }
 import ./workload { HalfLife, Mix, MixMeter, Rate, ReadCost, ReadMeter }
 
 // These guesses are for a store on a solid-state disk, with a filter for each run. Each is only
-// used until there's a measurement to replace it.
+// used until there's a measurement to replace it, except to set the least that a run can cost.
 const guessed_lookup = ReadCost { fixed: 50.0, per_run: 2.0 }
 const guessed_scan = ReadCost { fixed: 100.0, per_run: 50.0 }
 const guessed_merge_time_per_byte = 0.01

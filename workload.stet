@@ -67,6 +67,10 @@ data Stint { runs: Size, reads: F64, time: F64 }
 // About the last fifty changes in the number of runs decide the cost of a run.
 const kept_per_stint = 0.98
 
+// A run that was believed to be free would never earn a merge, and without one a store that's only
+// read has no new measurement to put that right.
+const least_share_of_guess = 0.01
+
 // Learns the cost of one kind of read.
 pub type ReadMeter {
   guess: ReadCost,
@@ -113,8 +117,8 @@ pub fn ReadMeter.cost(self) -> ReadCost {
   time = @mean_time.value() else return @guess
   runs = @mean_runs.value() else return @guess
 
-  // Whatever noise says, a run can't speed a read up, or account for more than all of its time.
-  per_run = max(@per_run.value() else @guess.per_run, 0.0)
+  // Whatever noise says, a run isn't free, and the runs can't take more than all of a read's time.
+  per_run = max(@per_run.value() else @guess.per_run, least_share_of_guess * @guess.per_run)
   if per_run * runs > time { return ReadCost { fixed: 0.0, per_run: time / runs } }
   ReadCost { fixed: time - per_run * runs, per_run }
 }
