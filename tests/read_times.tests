@@ -113,3 +113,35 @@ test "reads that get faster with more runs leave each run at a hundredth of the 
 
   expect tuner.belief(kind) == kind.least
 }
+
+fn Tuner.catch_up_to_one_run(edit self) {
+  merge = @start_catch_up(ample) else panic("no merge was earned")
+  @finish_merge(merge.id, Run { id: 0, bytes: merge.runs.sum(run => run.bytes) })
+  expect @runs().size == 1
+}
+
+fn Tuner.forecasts(self, kind: Kind, micros: Int) -> Bool {
+  (kind.cost_in(@forecast().now) / F64(micros) - 1.0).abs() <= 0.01
+}
+
+test "after an opened store's first merge, a read is forecast at what it has been taking" {
+  kind = each(Kind.all)
+  (before, after) = each((800, 420), (100_100, 5100))
+  var tuner = opened(20)
+  tuner.time_reads(kind, 1_000_000, before)
+  tuner.catch_up_to_one_run()
+  tuner.time_reads(kind, 100_000, after)
+  expect tuner.forecasts(kind, after)
+}
+
+test "a few misleading reads before a merge don't spoil the forecast after it" {
+  kind = each(Kind.all)
+  var tuner = opened(19, Options { ..usual, lowest_limit: 20, highest_limit: 20 })
+  tuner.time_reads(kind, 10, each(700, 900))
+  tuner.add_run(Run { id: 19, bytes: flush_bytes })
+  tuner.time_reads(kind, 1_000_000, 800)
+  tuner.observe(kind.reads(100_000_000))  // These earn the merge, however little a run costs.
+  tuner.catch_up_to_one_run()
+  for _ in 0..100 { tuner.time_reads(kind, 1000, 420) }
+  expect tuner.forecasts(kind, 420)
+}
