@@ -145,3 +145,25 @@ test "a few misleading reads before a merge don't spoil the forecast after it" {
   for _ in 0..100 { tuner.time_reads(kind, 1000, 420) }
   expect tuner.forecasts(kind, 420)
 }
+
+data Batch { runs: FewRuns, reads: Reads }
+
+type Batches = List<Batch> where it.size <= 12
+
+test "reads that are timed exactly at any two numbers of runs give a run's exact cost" (
+  kind: Kind,
+  fixed: u8,
+  extra_per_run: u8,
+  batches: Batches,
+) {
+  per_run = 1 + Int(extra_per_run)
+  var tuner = Tuner.new(fixed_at_8)
+  for at, batch in batches {
+    micros = Int(fixed) + per_run * batch.runs
+    tuner.set_runs(batch.runs)
+    tuner.time_reads(kind, batch.reads, micros)
+    if batches[..at].any(earlier => earlier.runs != batch.runs) {
+      expect is_about(tuner.belief(kind), F64(per_run)) and tuner.forecasts(kind, micros)
+    }
+  }
+}
