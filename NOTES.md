@@ -33,6 +33,7 @@ A run is *stuck* when it has a neighbor in its level, and wouldn't fit in the wh
 - A run that moves down a level is an arrival. Dropping a large run, or merging it into a small one, moves the older, smaller runs down to the level of their own size. If that puts the level over its limit, it's merged, even with no new writes, and even if it's the whole store.
 - A new size may move its run up or down a level, and take older runs with it. Those are arrivals too.
 - The tuner doesn't try limits just to measure them. It learns what a run costs a read from changes in the number of runs, so a small store that always has one run keeps the guess, and may keep a limit of 1 that it doesn't need.
+- Once a kind of read has been timed at two numbers of runs, the time that a run adds to it is measured, and not guessed. Later, the reads since the runs last changed count at once if they give that measurement over twenty times its weight, and otherwise when reads are next timed at another number of runs. A change in the runs weighs by its square, and by the reads on the side that has fewer.
 - A run is never believed to add less than a hundredth of the guess, which is 0.02 µs for a lookup and 0.5 µs for a scan, unless the runs together would then account for more than all of a read's time. That goes by the recent means of the time and of the number of runs. Tolls, targets and forecasts all use this belief.
 - Level 0 is for runs of less than `flush_bytes` × `fanout`. A run that's older than a larger one is in the larger one's level.
 - Runs that are being merged don't count against their level's limit.

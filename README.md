@@ -65,7 +65,7 @@ A store that keeps growing outgrows its spare space. A run is *stuck* when it ha
 
 **On too little spare space, even a store of steady size can grow without end,** because the overwritten data in stuck runs is never dropped. With 1.2 times its live data to spare, one store swelled to 20 times that data. With twice its live data to spare, it ended under 5 times.
 
-The model learns the time that each run adds to a lookup and to a scan, the speed of merges, the bytes in a write, and how much each level loses to overwrites. Until it has a measurement, it uses a guess for a solid-state disk.
+The model learns the time that each run adds to a lookup and to a scan, the speed of merges, the bytes in a write, and how much each level loses to overwrites. Until it has a measurement, it uses a guess for a solid-state disk. For a kind of read, that's until you've timed it at two numbers of runs.
 
 A run is never believed to add less than a hundredth of that guess, which is 0.02 µs for a lookup and 0.5 µs for a scan, unless the runs together would then account for more than all of a read's time. **Misleading times, as from a cold cache, can still put a merge off until reads have lost far more than its price.** If a run really adds 50 µs to a scan and is believed to add 0.5, they lose a hundred times the price first.
 
@@ -96,10 +96,10 @@ demo/store.stet is a toy store to start from, and demo/main.stet takes it throug
     phase       limit 1  limit 7    tuned catch-up   targets, from level 0
     loading      2.53 s   0.59 s   0.51 s   0.51 s   [8, 7, 7, 7]
     serving      6.83 s   5.29 s   5.16 s   5.20 s   [4, 4, 3, 4]
-    reporting   32.88 s  42.39 s  33.47 s  32.94 s   [1, 1, 1, 1]
-    reloading    4.35 s   0.85 s   0.82 s   0.85 s   [7, 7, 7, 7]
-    reading     28.51 s  45.75 s  39.55 s  28.76 s   [1, 1, 1, 1]
-    total       75.10 s  94.87 s  79.51 s  68.26 s
+    reporting   32.88 s  42.39 s  33.47 s  33.63 s   [1, 1, 1, 1]
+    reloading    4.35 s   0.85 s   0.82 s   0.79 s   [7, 7, 7, 7]
+    reading     28.51 s  45.75 s  39.55 s  28.75 s   [1, 1, 1, 1]
+    total       75.10 s  94.87 s  79.51 s  68.87 s
 
 With the default options and six levels, `add_run` and `finish_merge` took about 15 µs, and `observe` about 30 ns. The first two took up to a millisecond with flushes far below `flush_bytes`, and a few milliseconds at the largest fanout and limit. Their time also grows with the number of runs, to about 0.3 ms for 20,000 stuck ones. That of `observe` doesn't. Asking for a catch-up merge, or previewing one, took about a millisecond with 20,000 runs, and `resize_run` about 0.1 ms.
 
@@ -144,7 +144,7 @@ These hold for any options and any reports. The tuner can't see your store, so t
 - That taking turns keeps a store small. With 1 GB of live data, heavy scans, a flush of 4 MB every 120 ms and one or two threads that merge 100 MB a second, it ends 5,000 flushes under 6 GB, with a mean of at most 150 runs.
 - Catch-up merges, end to end, against a slow model that adds each read to each run's toll and tries every merge. It checks that the prices of those that weren't canceled never add up to more than reads have lost.
 - What catch-up merges save, counting what reads lose to runs beyond the first and the price of every merge. A loaded store of 16 runs that's scanned 1,000 times ends with one run, for under 20 ms where never asking costs 750 ms. Under hot keys it ends with at most 3 runs and not 11, at under a fifth of the cost. In a growing store with up to 10 lookups or scans a flush, asking after every flush costs at most 5% more than never asking.
-- That no run is believed to be free while reads take measurable time, whatever times are reported, and that tolls and forecasts use the same belief.
+- That no run is believed to be free while reads take measurable time, whatever times are reported, and that tolls and forecasts use the same belief. Exact times at any two numbers of runs give a run's exact cost at once.
 - That asking, previewing or reporting a new size takes under 50 ms with 20,000 runs.
 - Which of a level's runs an ordinary merge takes, beyond the rules above, a merge's `level`, a level's `is_blocked`, and the reason that a refusal gives.
 - That a limit then reaches its target. Without catch-up merges, it only does in a level that goes on gaining runs, and where some are stuck, only the second limit does.

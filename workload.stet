@@ -67,6 +67,10 @@ data Stint { runs: Size, reads: F64, time: F64 }
 // About the last fifty changes in the number of runs decide the cost of a run.
 const kept_per_stint = 0.98
 
+// A stint counts before it ends if it gives the fit this many times the weight. Otherwise the noise
+// that's left in the fit is under five times what it would be.
+const decisive_factor = 20.0
+
 // A run that was believed to be free would never earn a merge, and without one a store that's only
 // read has no new measurement to put that right.
 const least_share_of_guess = 0.01
@@ -77,7 +81,7 @@ pub type ReadMeter {
   half_life: HalfLife,
   mean_time: Rate = Rate(),
   mean_runs: Rate = Rate(),
-  per_run: Rate = Rate(),
+  per_run: Rate = Rate(),  // This is from the stints that have ended.
   stint: Stint? = none,
   previous: Stint? = none,
 }
@@ -97,20 +101,31 @@ pub fn ReadMeter.add(edit self, reads: Size, time: F64, runs: Size) {
     return
   }
 
-  if @previous is some(before) and @stint is some(after) { compare(edit @per_run, before, after) }
+  @per_run = @fit_with_stint()
   @previous = @stint
   @stint = Stint { runs, reads: F64(reads), time }
 }
 
 // Fits the change in time to the change in runs, by least squares. Only neighboring stints are
 // compared, so that reads that slow down for some other reason aren't blamed on the runs.
-fn compare(edit per_run: Rate, before: Stint, after: Stint) {
+fn ReadMeter.fit_with_stint(self) -> Rate {
+  before = @previous else return @per_run
+  after = @stint else return @per_run
   more_runs = F64(after.runs - before.runs)
   more_time = after.time / after.reads - before.time / before.reads
 
   // A difference is only as certain as the side with fewer reads.
   weight = before.reads * after.reads / (before.reads + after.reads)
-  per_run.add(weight * more_runs * more_time, weight * more_runs * more_runs, kept_per_stint)
+  var fit = @per_run
+  fit.add(weight * more_runs * more_time, weight * more_runs * more_runs, kept_per_stint)
+  fit
+}
+
+// A store that's only read may never end its stint, so one that says far more than those before it
+// counts at once. Any other waits, or a sound measurement would follow every drift in the times.
+fn ReadMeter.measured_per_run(self) -> F64? {
+  fit = @fit_with_stint()
+  if fit.units > decisive_factor * @per_run.units { fit.value() } else { @per_run.value() }
 }
 
 pub fn ReadMeter.cost(self) -> ReadCost {
@@ -118,7 +133,7 @@ pub fn ReadMeter.cost(self) -> ReadCost {
   runs = @mean_runs.value() else return @guess
 
   // Whatever noise says, a run isn't free, and the runs can't take more than all of a read's time.
-  per_run = max(@per_run.value() else @guess.per_run, least_share_of_guess * @guess.per_run)
+  per_run = max(@measured_per_run() else @guess.per_run, least_share_of_guess * @guess.per_run)
   if per_run * runs > time { return ReadCost { fixed: 0.0, per_run: time / runs } }
   ReadCost { fixed: time - per_run * runs, per_run }
 }

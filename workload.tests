@@ -50,6 +50,15 @@ test "the cost of a run is remembered while the runs don't change" {
   expect is_about(meter.cost().fixed, 90.0) and is_about(meter.cost().per_run, 7.0)
 }
 
+test "a cold cache just after the runs change is outweighed by the reads that follow" {
+  var meter = ReadMeter.new(guess, 1000)
+  cost = ReadCost { fixed: 500.0, per_run: 7.0 }
+  for runs in each(3, 5)..=5 { meter.time_reads(cost, [runs]) }
+  meter.time_reads(ReadCost { ..cost, fixed: 1500.0 }, [1])
+  meter.time_reads(cost, List.filled(10_000, Size(1)))
+  expect (meter.cost().per_run - 7.0).abs() < 0.05
+}
+
 test "one slow read doesn't outweigh hundreds" {
   var meter = ReadMeter.new(guess, 1000)
   cost = ReadCost { fixed: 500.0, per_run: 7.0 }

@@ -29,6 +29,6 @@ test "the demo prints the totals that README.md shows" {
   code = with Console = edit stdout, Log = FakeLog.new() { main() }
   expect code == 0
   printed = stdout.out.utf8_lossy()
-  expect printed.lines().has("reading     28.51 s  45.75 s  39.55 s  28.76 s   [1, 1, 1, 1]")
-  expect printed.lines().has("total       75.10 s  94.87 s  79.51 s  68.26 s")
+  expect printed.lines().has("reading     28.51 s  45.75 s  39.55 s  28.75 s   [1, 1, 1, 1]")
+  expect printed.lines().has("total       75.10 s  94.87 s  79.51 s  68.87 s")
 }

@@ -120,8 +120,8 @@ fn Tuner.catch_up_to_one_run(edit self) {
   expect @runs().size == 1
 }
 
-fn Tuner.forecasts(self, kind: Kind, micros: Int) -> Bool {
-  (kind.cost_in(@forecast().now) / F64(micros) - 1.0).abs() <= 0.01
+fn Tuner.forecasts(self, kind: Kind, micros: Int, share: F64 = 0.01) -> Bool {
+  (kind.cost_in(@forecast().now) / F64(micros) - 1.0).abs() <= share
 }
 
 test "after an opened store's first merge, a read is forecast at what it has been taking" {
@@ -166,4 +166,15 @@ test "reads that are timed exactly at any two numbers of runs give a run's exact
       expect is_about(tuner.belief(kind), F64(per_run)) and tuner.forecasts(kind, micros)
     }
   }
+}
+
+test "a few misleading reads during an ordinary merge don't spoil the forecast after it" {
+  var tuner = opened(20)
+  tuner.time_reads(:scan, 1_000_000, 800)
+  tuner.add_run(Run { id: 20, bytes: flush_bytes })
+  merge = tuner.start_merge() else panic("no merge was due")
+  tuner.time_reads(:scan, 10, each(780, 860))
+  tuner.finish_merge(merge.id, Run { id: 0, bytes: 21 * flush_bytes })
+  tuner.time_reads(:scan, 1_000_000, 420)
+  expect tuner.runs().size == 1 and tuner.forecasts(:scan, 420, share: 0.05)
 }
