@@ -109,6 +109,12 @@ pub type Tuner { options: Options, schedule: Schedule, model: Model, tolls: Toll
     @schedule.levels == old @schedule.levels and @options == old @options
   }
 
+  // No call changes the number of runs and leaves a limit further from its target than it has to
+  // be.
+  claim every pub method {
+    @schedule.slots.size == old @schedule.slots.size or @is_retuned()
+  }
+
   // Even then, none falls below the number of runs in its level.
   claim every method { @schedule.keeps_room_of(old @schedule.limits) }
 
