@@ -29,6 +29,7 @@ A run is *stuck* when it has a neighbor in its level, and wouldn't fit in the wh
 - A new size is refused if the merges in progress would then need more than the spare space, and the refusal says how much. I can cancel a merge or give more space, and report it again. A run that's in no merge can have any size.
 - A new size is also refused if its run's catch-up merge would then hold more than I offered for it, and the refusal names that merge. This reason goes first, since more space wouldn't help.
 - Reads alone bring no ordinary merge due, so a lower limit has no effect until there are more writes. The same goes for the higher levels of a store whose writes all go to a few hot keys, since no run reaches them.
+- After a removal, limits move toward their targets just as they do after a finished merge. They never fall below the runs that a level holds, so the move brings no merge due by itself.
 - A lower limit may lead to a merge of the whole store, but only once a run arrives in that level and puts it over its limit.
 - A run that moves down a level is an arrival. Dropping a large run, or merging it into a small one, moves the older, smaller runs down to the level of their own size. If that puts the level over its limit, it's merged, even with no new writes, and even if it's the whole store.
 - A new size may move its run up or down a level, and take older runs with it. Those are arrivals too.

@@ -59,7 +59,9 @@ fn main() {
 | `half_life` | 1,000,000 | The operations after which an earlier one counts half as much. |
 
 ## How it decides
-A run's size gives its level, and an ordinary merge comes due when a level has more runs than its limit. Each level's *target* is the limit with the lowest predicted cost for the recent mix, allowing for the merging that it leaves to the levels above. A limit rises to its target when the next run or finished merge is reported, but it never falls below the number of runs that the level holds. So unless you ask for catch-up merges, it only comes down through merges that new runs bring on, and each of those takes enough runs to reach the target, if they're free and fit.
+A run's size gives its level, and an ordinary merge comes due when a level has more runs than its limit. Each level's *target* is the limit with the lowest predicted cost for the recent mix, allowing for the merging that it leaves to the levels above. A limit moves toward its target when the next run, finished merge or removal is reported, but it never falls below the number of runs that the level holds. So unless you ask for catch-up merges, it only comes down through merges that new runs bring on, and each of those takes enough runs to reach the target, if they're free and fit.
+
+If your runs expire, **drop the old run before you flush, or call `start_merge` between the flush and the drop.** A store that flushes, and then drops a run before it asks for a merge, is back within its limit and gets none, however heavy its reads. If you can't change that order, ask for catch-up merges.
 
 A store that keeps growing outgrows its spare space. A run is *stuck* when it has a neighbor in its level, and wouldn't fit in the whole spare space with any such neighbor. The level's other runs, the *loose* ones, then collect under a second limit that follows the target, and are merged from the oldest on, so that each output is about as large as the space allows. `levels()` gives the limit that counts every run, which stuck ones can keep above the target. A level that's over it and has no merge to start is blocked, which tells you that you need more space. Stuck runs count again as soon as they fit.
 
@@ -122,14 +124,14 @@ These hold for any options and any reports. The tuner can't see your store, so t
 - An ordinary merge takes runs from just one level. It only starts if that level has more free runs than its limit, and more free loose runs than its second limit.
 - There's a merge to start whenever a level has more free loose runs than the limit in `levels()`, and two of them are adjacent and fit in the space that's left.
 - Of the levels that have a merge to start, the one whose last ordinary merge started longest ago goes first. So between two of its own merges, a level that has one to start waits for each other level at most once. That doesn't make your threads fast enough, or keep space for it.
-- A merge takes enough runs to bring its level's free loose runs down to a target, unless the next older run is being merged, doesn't fit or is in another level. That may not be the target that `levels()` gives now: it's the one from the last `add_run` or `finish_merge` before the level went over its limit (with stuck runs, over both), or else `highest_limit`. Which target it uses is only partly proved.
+- A merge takes enough runs to bring its level's free loose runs down to a target, unless the next older run is being merged, doesn't fit or is in another level. That may not be the target that `levels()` gives now: it's the one from the last `add_run`, `finish_merge` or `remove_run` before the level went over its limit (with stuck runs, over both), or else `highest_limit`. Which target it uses is only partly proved.
 - In a level with stuck runs, a merge doesn't strand a small run behind it. If the next older run is at most half the spare space, and could have been merged with the merge's oldest run, it would also fit with all of them. That it takes the newer runs that fit is only tested. A level with no stuck runs can strand one.
 
 **Limits**
-- Limits only change in `add_run` and `finish_merge`. They never fall below the number of runs in their level, or for the second limit, of loose runs.
+- Limits only change in `add_run`, `finish_merge` and `remove_run`. They never fall below the number of runs in their level, or for the second limit, of loose runs.
 - Changing a limit brings no merge due in the same call, and reporting operations doesn't change the next ordinary merge. But a lower limit can bring one on later, even of the whole store, when its level gains a run or some of its stuck runs come loose. A flush, a merge, a new size, a removal or more space can lead to that.
 - A store that has just been opened has no ordinary merge due. Its limits are only above `highest_limit` as far as their levels' runs need.
-- After `add_run` or `finish_merge`, each limit in `levels()` is at its target, or is above it and no higher than its level's number of runs. The same goes for the second limit and the loose runs. So a limit can stay above its target for as long as its level keeps that many runs.
+- After `add_run`, `finish_merge` or `remove_run`, each limit in `levels()` is at its target, or is above it and no higher than its level's number of runs. The same goes for the second limit and the loose runs. So a limit can stay above its target for as long as its level keeps that many runs.
 - Targets are within `lowest_limit` and `highest_limit`. Whether they're good targets is only tested.
 
 **Catch-up merges**

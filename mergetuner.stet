@@ -103,8 +103,11 @@ pub type Tuner { options: Options, schedule: Schedule, model: Model, tolls: Toll
   // The spare space is always what the store last said that it was.
   claim every method except [set_spare_bytes] { @spare_bytes() == (old self).spare_bytes() }
 
-  // Limits only change when a new run or a finished merge is reported.
-  claim every pub method except [add_run, finish_merge] { @schedule.limits == old @schedule.limits }
+  // Limits only change when a new run, a finished merge or a removal is reported.
+  claim every pub method except [add_run, finish_merge, remove_run] {
+    @schedule.limits == old @schedule.limits
+  }
+
   claim every method {
     @schedule.levels == old @schedule.levels and @options == old @options
   }
@@ -381,6 +384,7 @@ pub fn Tuner.cancel_merge(edit self, id: MergeId) fails Refusal {
 
 // Reports that a run was dropped without a merge, as when all of its data has expired. Smaller
 // runs that were in its level only for being older move down, and can put a level over its limit.
+// Limits then move toward their targets, which brings no merge due by itself.
 pub fn Tuner.remove_run(edit self, id: Int) fails Refusal {
   claim succeeds == (old @schedule.slots).any(slot => slot.run.id == id and slot.merge is none)
   claim if fails { identical(self, old self) }
@@ -393,6 +397,7 @@ pub fn Tuner.remove_run(edit self, id: Int) fails Refusal {
 
   at = @schedule.remove(id)
   @tolls.replace(Span { start: at, end: at + 1 }, has_output: false)
+  @retune()
 }
 
 // Reports that a run has grown or shrunk. It may change level and take older runs with it, which

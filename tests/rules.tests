@@ -285,6 +285,7 @@ fn Store.drop(edit self, pick: u8) {
   @tuner.remove_run(run.id)
   dropped = @tables.remove(at)
   @latest.retain((key, value) => dropped.values.get(key) != value)
+  @allow_retuning()
 }
 
 // Cuts keys out of a table, or attaches others to it. The limits aren't allowed to move for this.
