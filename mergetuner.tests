@@ -88,6 +88,32 @@ test "a level is blocked even while another has a merge to start" {
   expect tuner.levels().map(level => level.is_blocked) == [false, true]
 }
 
+fn Tuner.flush(edit self, ids: [Int]) {
+  for id in ids { @add_run(Run { id, bytes: 1000 }) }
+}
+
+test "a level isn't blocked when only a merge in progress keeps its free runs apart" {
+  var tuner = Tuner.new(Options { ..small, highest_limit: 1 })
+  tuner.flush([0, 1])
+  first = tuner.start_merge() else panic("no merge was due")
+  tuner.flush([2, 3])
+  expect tuner.start_merge() is not none
+  tuner.finish_merge(first.id, Run { id: 0, bytes: 2000 })
+  tuner.flush([4])
+  expect tuner.start_merge() is none and not tuner.levels()[0].is_blocked
+}
+
+test "a level is blocked when another merge is using the space that it needs" {
+  var tuner = Tuner.new(Options { ..small, spare_bytes: 3000, highest_limit: 1 })
+  tuner.flush([0, 1])
+  expect tuner.start_merge() is not none
+  tuner.flush([2, 3])
+  expect tuner.start_merge() is none and tuner.levels()[0].is_blocked
+  tuner.set_spare_bytes(4000)
+  expect not tuner.levels()[0].is_blocked
+  expect tuner.start_merge()?.runs == tuner.runs()[2..]
+}
+
 test "a run is in the level that its size and the fanout give it" {
   fanout: Fanout = each(2, 8, 64)
   (bytes, level) = each((1000 * fanout - 1, 0), (1000 * fanout, 1), (1000 * fanout * fanout, 2))
