@@ -241,6 +241,29 @@ fn Store.check_reported_limits(self) {
   }
 }
 
+// A level is blocked just when more space would give it the merge that it lacks.
+fn Store.check_blocked(self) {
+  var ample = copy @tuner
+  ample.set_spare_bytes(1_000_000)
+  now = levels_with_a_merge(@tuner)
+  with_space = levels_with_a_merge(ample)
+  for level, status in @tuner.levels() {
+    expect status.is_blocked
+      == (@idle(level).size > status.limit and not now.has(level) and with_space.has(level))
+  }
+}
+
+// Levels take turns, so each one's merge comes up if those before it are canceled.
+fn levels_with_a_merge(take tuner: Tuner) -> Set<Int> {
+  var levels = Set<Int>()
+  while tuner.start_merge() is some(merge) and not levels.has(merge.level) {
+    levels.add(merge.level)
+    tuner.cancel_merge(merge.id)
+  }
+
+  levels
+}
+
 // No limit gets rid of a stuck run, so each one is on top of what ample space would lead to.
 fn Store.check_forecast(self) {
   var ample = copy @tuner
@@ -361,6 +384,7 @@ fn Store.apply(edit self, step: Step) {
   expect @latest.all((key, value) => @lookup(key) == value)
   @check_next_merge()
   @check_reported_limits()
+  @check_blocked()
 }
 
 // Each generated step comes after a flush and a call for a merge, or few lists would reach one.
