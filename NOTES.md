@@ -42,6 +42,7 @@ A run is *stuck* when it has a neighbor in its level, and wouldn't fit in the wh
 - In a level with stuck runs, an ordinary merge starts from the two oldest free runs that fit, and takes as many newer ones as fit. If that would reach the level's newest run, it's chosen from among those as in a level with none. The oldest run is left out if it's more than half of the spare space, the merge would take under a third of the free loose runs, and it takes more without it. So a run that overwrites keep just short of the spare space may be left behind, and a store of steady size can keep gaining stuck runs.
 - A run whose neighbor is being merged isn't stuck if the two would fit. Nor does the space that other merges are using make a run stuck.
 - The limit in `levels()` counts stuck runs, so they keep it from falling, and more space doesn't start a merge in a level that's within it. Loose runs have a second limit, which isn't reported. A merge is due once the level is over both.
+- A level is *blocked* exactly when it has more free runs than its limit, stuck ones included, has no merge to start, and would have one if the spare space were large enough. Space that other merges are using counts as lacking.
 - While a level is due a merge, a new target doesn't change which runs it takes, though a higher one can call the merge off. Nor does it change the merge that more space would start by freeing all of a blocked level's stuck runs.
 - What a merge loses to overwrites is learned for the level of its largest input.
 - Levels take turns. When several are due, the one whose last ordinary merge started longest ago goes first, even if that merge was canceled. Those that have had none since the tuner was made go before the rest, lowest first. A level with no room for any merge is passed over, and keeps its place. A catch-up merge uses no turn.

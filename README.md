@@ -63,7 +63,7 @@ A run's size gives its level, and an ordinary merge comes due when a level has m
 
 If your runs expire, **drop the old run before you flush, or call `start_merge` between the flush and the drop.** A store that flushes, and then drops a run before it asks for a merge, is back within its limit and gets none, however heavy its reads. If you can't change that order, ask for catch-up merges.
 
-A store that keeps growing outgrows its spare space. A run is *stuck* when it has a neighbor in its level, and wouldn't fit in the whole spare space with any such neighbor. The level's other runs, the *loose* ones, then collect under a second limit that follows the target, and are merged from the oldest on, so that each output is about as large as the space allows. `levels()` gives the limit that counts every run, which stuck ones can keep above the target. A level that's over it and has no merge to start is blocked, which tells you that you need more space. Stuck runs count again as soon as they fit.
+A store that keeps growing outgrows its spare space. A run is *stuck* when it has a neighbor in its level, and wouldn't fit in the whole spare space with any such neighbor. The level's other runs, the *loose* ones, then collect under a second limit that follows the target, and are merged from the oldest on, so that each output is about as large as the space allows. `levels()` gives the limit that counts every run, which stuck ones can keep above the target. A level that's over it and has no merge to start is *blocked* if more spare space would give it one. Space that other merges are using counts as lacking. Stuck runs count again as soon as they fit.
 
 **On too little spare space, even a store of steady size can grow without end,** because the overwritten data in stuck runs is never dropped. With 1.2 times its live data to spare, one store swelled to 20 times that data. With twice its live data to spare, it ended under 5 times.
 
@@ -124,6 +124,7 @@ These hold for any options and any reports. The tuner can't see your store, so t
 - An ordinary merge takes runs from just one level. It only starts if that level has more free runs than its limit, and more free loose runs than its second limit.
 - There's a merge to start whenever a level has more free loose runs than the limit in `levels()`, and two of them are adjacent and fit in the space that's left.
 - Of the levels that have a merge to start, the one whose last ordinary merge started longest ago goes first. So between two of its own merges, a level that has one to start waits for each other level at most once. That doesn't make your threads fast enough, or keep space for it.
+- A level is blocked exactly when it has more free runs than its limit, stuck ones included, has no merge to start, and would have one with enough spare space. That's proved as long as any two adjacent runs and the merges in progress add up to at most 2^56 bytes.
 - A merge takes enough runs to bring its level's free loose runs down to a target, unless the next older run is being merged, doesn't fit or is in another level. That may not be the target that `levels()` gives now: it's the one from the last `add_run`, `finish_merge` or `remove_run` before the level went over its limit (with stuck runs, over both), or else `highest_limit`. Which target it uses is only partly proved.
 - In a level with stuck runs, a merge doesn't strand a small run behind it. If the next older run is at most half the spare space, and could have been merged with the merge's oldest run, it would also fit with all of them. That it takes the newer runs that fit is only tested. A level with no stuck runs can strand one.
 
@@ -148,7 +149,7 @@ These hold for any options and any reports. The tuner can't see your store, so t
 - What catch-up merges save, counting what reads lose to runs beyond the first and the price of every merge. A loaded store of 16 runs that's scanned 1,000 times ends with one run, for under 20 ms where never asking costs 750 ms. Under hot keys it ends with at most 3 runs and not 11, at under a fifth of the cost. In a growing store with up to 10 lookups or scans a flush, asking after every flush costs at most 5% more than never asking.
 - That no run is believed to be free while reads take measurable time, whatever times are reported, and that tolls and forecasts use the same belief. Exact times at any two numbers of runs give a run's exact cost at once.
 - That asking, previewing or reporting a new size takes under 50 ms with 20,000 runs.
-- Which of a level's runs an ordinary merge takes, beyond the rules above, a merge's `level`, a level's `is_blocked`, and the reason that a refusal gives.
+- Which of a level's runs an ordinary merge takes, beyond the rules above, a merge's `level`, and the reason that a refusal gives.
 - That a limit then reaches its target. Without catch-up merges, it only does in a level that goes on gaining runs, and where some are stuck, only the second limit does.
 - What a level that has outgrown the spare space costs. With room for 2 to 63 even flushes, a limit from 1 to 8 and no overwrites, each byte is rewritten at most half a time more than in a level with no stuck runs, and all but the newest few runs are over half the spare space. Heavy scans leave fewer runs than writes alone, and cost more rewriting. With overwrites, a run that stays just short of the spare space can still be rewritten for every flush under a limit of up to 5, and for every second flush under a limit of 6 to 8.
 - The choice of limits. On the toy store, more reads mean fewer runs and more writes mean less rewriting, and the tuner beats every fixed limit over the demo's phases with writes. With catch-up merges, it does over the whole demo. For steady workloads of writes, lookups and scans, its avoidable cost is this close to that of the best fixed limit from 1 to 8:

@@ -273,6 +273,17 @@ fn oldest_pair(slots: [Slot], room: Size) -> Size? {
   none
 }
 
+// Whether two of these runs could be merged, given the room.
+pub fn has_idle_pair(slots: [Slot]) -> Bool {
+  claim result == any at in 1..slots.size { slots[at - 1].is_idle() and slots[at].is_idle() }
+
+  for at in 1..slots.size {
+    if slots[at - 1].is_idle() and slots[at].is_idle() { return true }
+  }
+
+  false
+}
+
 fn pair_fits(slots: [Slot], at: Int, room: Size) -> Bool {
   require 1 <= at < slots.size
 

@@ -60,8 +60,8 @@ pub data LevelStatus {
   // above the target, but the level's other runs still follow the target.
   limit: Size,
   target: Size,
-  // The level is over its limit, counting its stuck runs, but has no merge to start. It needs more
-  // spare space, or for other merges to finish.
+  // The level has more free runs than its limit, counting stuck ones, and has no merge to start,
+  // but would have one with enough spare space. What other merges are using counts as lacking.
   is_blocked: Bool,
 }
 
@@ -465,6 +465,7 @@ pub fn Tuner.levels(self) -> List<LevelStatus> {
   claim every at, status in result {
     status.limit == @schedule.limits[at].in_force
       and status.runs == @schedule.levels[at].span(@schedule.slots).size()
+      and status.is_blocked == @schedule.is_blocked(at)
       and @options.lowest_limit <= status.target <= @options.highest_limit
   }
 
@@ -473,7 +474,7 @@ pub fn Tuner.levels(self) -> List<LevelStatus> {
     runs: @schedule.levels[at].span(@schedule.slots).size(),
     limit: @schedule.limits[at].in_force,
     target: targets[at],
-    is_blocked: @schedule.is_over_limit(at) and @schedule.due_in(at) is none,
+    is_blocked: @schedule.is_blocked(at),
   })
 }
 

@@ -1,6 +1,6 @@
 // Keeps track of the runs and the unfinished merges, and says which merge is due. The rules that
 // keep a store safe are all here, and hold whichever limits the cost model picks.
-import ./levels { Census, Level, census, covers_every_size, rises_after }
+import ./levels { Census, Level, census, covers_every_size, has_idle_pair, is_stuck, rises_after }
 import ./runs { MergeId, Run, Slot, Span, total_bytes }
 
 // How many runs a level may hold without a merge coming due.
@@ -325,6 +325,59 @@ pub fn Schedule.due_in(self, level: Size) -> Span? {
   }
 
   Span { start: span.start + chosen.start, end: span.start + chosen.end }
+}
+
+// Says whether a level is over its limit, and lacks only the space for a merge.
+pub fn Schedule.is_blocked(self, level: Size) -> Bool {
+  require level < @levels.size
+  claim if result { @is_over_limit(level) and @due_in(level) is none }
+  claim every spare: Size {
+    if @is_ample(spare) and @is_over_limit(level) and @due_in(level) is none {
+      result == (@with_spare(spare).due_in(level) is not none)
+    }
+  } by {
+    merges_any_pair(self, level, spare)
+  }
+
+  span = @levels[level].span(@slots)
+  @is_over_limit(level) and @due_in(level) is none and has_idle_pair(@slots[span.start..span.end])
+}
+
+// Whether this much spare space has room for any two adjacent runs, beside the merges in progress.
+pub spec fn Schedule.is_ample(self, spare: Size) -> Bool {
+  spare >= @spare and every at in 1..@slots.size {
+    space_needed(@slots) + @slots[at - 1].run.bytes + @slots[at].run.bytes <= spare
+  }
+}
+
+// With ample space no run is stuck, so a level that's over its limit can merge any two free runs.
+proof fn merges_any_pair(schedule: Schedule, level: Size, spare: Size) {
+  require level < schedule.levels.size
+
+  spec held = schedule.levels[level].span(schedule.slots)
+  spec runs = schedule.slots[held.start..held.end]
+  claim if schedule.is_ample(spare) and schedule.is_over_limit(level) and has_idle_pair(runs) {
+    schedule.with_spare(spare).due_in(level) is not none
+  }
+
+  if schedule.is_ample(spare) and schedule.is_over_limit(level) and has_idle_pair(runs) {
+    ample = schedule.with_spare(spare)
+    prove space_needed(schedule.slots) >= 0
+    prove every at in 0..runs.size { not is_stuck(runs, at, spare) }
+    prove ample.census_of(level).stuck == 0
+    prove ample.needs_merge(level)
+    prove every at in 1..runs.size {
+      if runs[at - 1].is_idle() and runs[at].is_idle() {
+        ample.can_merge(Span { start: held.start + at - 1, end: held.start + at + 1 })
+      }
+    }
+  }
+}
+
+pub spec fn Schedule.with_spare(self, spare: Size) -> Schedule {
+  require spare >= @spare
+
+  Schedule { ..self, spare }
 }
 
 // Levels take turns, since one that's due again by the time each of its merges ends could otherwise

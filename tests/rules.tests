@@ -189,7 +189,8 @@ fn Store.has_room_to_merge(self, level: Int) -> Bool {
 fn Store.expect_nothing_to_merge(self) {
   for level, status in @tuner.levels() {
     expect status.runs == @held(level).size
-    expect status.is_blocked == (@idle(level).size > status.limit)
+    idle = @idle(level)
+    expect status.is_blocked == (idle.size > status.limit and idle.any(at => idle.has(at + 1)))
     expect not (@count_idle_loose(level) > status.limit and @has_room_to_merge(level))
   }
 }
