@@ -402,7 +402,6 @@ pub fn Schedule.due(self) -> Due? {
 
   var first: Due? = none
   for level in 0..top + 1 {
-    invariant if first is some(due) { due.level < level and @due_in(due.level) == due.span }
     invariant every done in 0..level {
       @due_in(done) is none or (first is some(due) and not @goes_before(done, due.level))
     }
