@@ -67,7 +67,7 @@ A store that keeps growing outgrows its spare space. A run is *stuck* when it ha
 
 **On too little spare space, even a store of steady size can grow without end,** because the overwritten data in stuck runs is never dropped. With 1.2 times its live data to spare, one store swelled to 20 times that data. With twice its live data to spare, it ended under 5 times.
 
-The model learns the time that each run adds to a lookup and to a scan, the speed of merges, the bytes in a write, and how much each level loses to overwrites. Until it has a measurement, it uses a guess for a solid-state disk. For a kind of read, that's until you've timed it at two numbers of runs.
+The model learns the time that each run adds to a lookup and to a scan, the speed of merges, the bytes in a write, and how much each level loses to overwrites, though not from a merge that leaves nothing. Until it has a measurement, it uses a guess for a solid-state disk. For a kind of read, that's until you've timed it at two numbers of runs.
 
 A run is never believed to add less than a hundredth of that guess, which is 0.02 µs for a lookup and 0.5 µs for a scan, unless the runs together would then account for more than all of a read's time. **Misleading times, as from a cold cache, can still put a merge off until reads have lost far more than its price.** If a run really adds 50 µs to a scan and is believed to add 0.5, they lose a hundred times the price first.
 
@@ -103,7 +103,7 @@ demo/store.stet is a toy store to start from, and demo/main.stet takes it throug
     reading     28.51 s  45.75 s  39.55 s  28.75 s   [1, 1, 1, 1]
     total       75.10 s  94.87 s  79.51 s  68.87 s
 
-With the default options and six levels, `add_run` and `finish_merge` took about 15 µs, and `observe` about 30 ns. The first two took up to a millisecond with flushes far below `flush_bytes`, and a few milliseconds at the largest fanout and limit. Their time also grows with the number of runs, to about 0.3 ms for 20,000 stuck ones. That of `observe` doesn't. Asking for a catch-up merge, or previewing one, took about a millisecond with 20,000 runs, and `resize_run` about 0.1 ms.
+With the default options and six levels, `add_run` and `finish_merge` took about 15 µs, and `observe` about 30 ns. The first two took up to a millisecond with flushes far below `flush_bytes`, and a few milliseconds at the largest fanout and limit. Their time also grows with the number of runs, to about 0.3 ms for 20,000 stuck ones. That of `observe` doesn't. Asking for a catch-up merge, or previewing one, took about a millisecond with 20,000 runs, and `resize_run` and `remove_run` about 0.1 ms. A removal moves the limits, so in a small store it takes about as long as `add_run`.
 
 ## What's proved
 These hold for any options and any reports. The tuner can't see your store, so they're about the reports that it has accepted, and the times that it believes. If it refuses a run's new size and you don't cancel that run's merge, your real merge can outgrow the spare space or its offer. A run is *free* when it's in no unfinished merge.
@@ -146,7 +146,7 @@ These hold for any options and any reports. The tuner can't see your store, so t
 - The rules above about runs, space and limits, end to end, against a store of real values with several merges going at once, and runs that change size. It works out from its own records how low and how high each limit can be, and checks the next merge against that after every report.
 - That taking turns keeps a store small. With 1 GB of live data, heavy scans, a flush of 4 MB every 120 ms and one or two threads that merge 100 MB a second, it ends 5,000 flushes under 6 GB, with a mean of at most 150 runs.
 - Catch-up merges, end to end, against a slow model that adds each read to each run's toll and tries every merge. It checks that the prices of those that weren't canceled never add up to more than reads have lost.
-- What catch-up merges save, counting what reads lose to runs beyond the first and the price of every merge. A loaded store of 16 runs that's scanned 1,000 times ends with one run, for under 20 ms where never asking costs 750 ms. Under hot keys it ends with at most 3 runs and not 11, at under a fifth of the cost. In a growing store with up to 10 lookups or scans a flush, asking after every flush costs at most 5% more than never asking.
+- What catch-up merges save, counting what reads lose to runs beyond the first and the price of every merge. A loaded store of 16 runs that's scanned 1,000 times ends with one run, for under 20 ms where never asking costs 750 ms. Under hot keys it ends with at most 3 runs and not 11, at under a fifth of the cost. In a growing store with flushes of 1,000 bytes, and 0, 1 or 10 lookups or scans a flush, asking after every flush costs at most 5% more than never asking. With larger flushes it can cost 20% more.
 - That no run is believed to be free while reads take measurable time, whatever times are reported, and that tolls and forecasts use the same belief. Exact times at any two numbers of runs give a run's exact cost at once.
 - That asking, previewing or reporting a new size takes under 50 ms with 20,000 runs.
 - Which of a level's runs an ordinary merge takes, beyond the rules above, a merge's `level`, and the reason that a refusal gives.
@@ -164,7 +164,7 @@ These hold for any options and any reports. The tuner can't see your store, so t
   | Space for just two runs of level 1 | 35% |
 
   The planner assumes that merges have room and keep up, and plans for the mean flush. It also takes writes to be spread evenly over the keys. Other combinations can be further off: bursts at a fanout of 2 or 3 were up to 22% over, and a few hot keys on top of older data cost up to about 4 times as much as the best fixed limit.
-- The forecasts. On a toy store of steady size, with even flushes, ample space and merges that finish at once, they're within 5% for reads and 20% for writes. With flushes down to 1/500 of the configured size, the forecast of rewriting is between 0.4 and 2 times the truth, and with no overwrites it still is at 50,000 flushes to a level. The `tuned` forecast has each run that's stuck now on top of what ample space would lead to, but its cost of a write still assumes that merges have room. Nothing has been measured on a real disk.
+- The forecasts. On a toy store of steady size, with even flushes, ample space and merges that finish at once, they're within 5% for reads and 20% for writes at the moment that's tested. With only a few noisy reads a flush, they're often further off. With flushes down to 1/500 of the configured size, the forecast of rewriting is between 0.4 and 2 times the truth, and with no overwrites it still is at 50,000 flushes to a level. The `tuned` forecast has each run that's stuck now on top of what ample space would lead to, but its cost of a write still assumes that merges have room. Nothing has been measured on a real disk.
 
 ## What's checked at run time
 The ranges of options, sizes and times, where you build the values.
