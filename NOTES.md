@@ -1,8 +1,5 @@
 # Notes
 
-## Open questions
-1. Should other levels hold back, so that one which needs nearly all of the spare space gets it? Today they don't, by rule 6, and that level is reported as blocked. With two threads that are never idle together, it can gain runs without end: 1 GB of live data, a flush of 4 MB every 80 ms, heavy scans and 2 GB to spare reached 18 GB, where one thread or 4 GB to spare held about 3 GB. Rule 11 is taken to be about threads, and not about space.
-
 ## Rules that must always hold
 1. A merge takes two or more runs that are next to each other in age, and its output takes their place, so an old value never hides a newer one.
 2. No run is in two unfinished merges.
@@ -14,7 +11,7 @@
 8. My reads pay for every catch-up merge: the prices of those that I haven't canceled never add up to more than reads have lost to the runs beyond the first. A merge's price is set when it starts, even if its runs then grow.
 9. A catch-up merge never reads more than I offered, so a run's growth past the offer is refused.
 10. If I never ask for a catch-up merge, tolls change no answer but a preview's.
-11. No level gains runs without end just because other levels keep taking my merge threads.
+11. No level gains runs without end just because other levels keep taking my merge threads. This is about threads alone: other levels don't hold back space for a blocked one.
 12. No run is believed to be free while my reads take measurable time.
 
 An *ordinary* merge is one that a level's limit brings due. A *catch-up* merge is one that I ask for, and that reads have earned. Rules 1 to 5 cover both.
