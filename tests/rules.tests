@@ -136,7 +136,7 @@ fn Store.check_no_level_starves(edit self, started: Merge) {
   }
 }
 
-// Which merge has been earned is checked in tolls.tests.
+// Which merge has been earned is checked in catch_up_model.tests.
 fn Store.catch_up(edit self, offer: Size) {
   merge = @tuner.start_catch_up(offer) else return
   expect merge.runs.sum(run => run.bytes) <= offer and merge.level == @level_of(@position(merge))
