@@ -1,11 +1,9 @@
-import ./runs { MergeId, Run }
+import ./runs { MergeId, free_slots }
 
 const first_level = Level { floor: 0, ceiling: 80 }
 
-fn idle(sizes: [Size]) -> List<Slot> { sizes.map(bytes => Slot { run: Run { id: 0, bytes } }) }
-
 fn chosen(sizes: [Size], room: Size) -> (Int, Int)? {
-  first_level.choose(idle(sizes), room).map(span => (span.start, span.end))
+  first_level.choose(free_slots(sizes), room).map(span => (span.start, span.end))
 }
 
 test "each level's runs are a fanout larger than the last one's" {
@@ -13,13 +11,13 @@ test "each level's runs are a fanout larger than the last one's" {
 }
 
 test "a small run that's older than a large one is in the large one's level" {
-  slots = idle([700, 5, 80, 79, 10])
+  slots = free_slots([700, 5, 80, 79, 10])
   spans = ladder(10, 8).first_items(4).map(level => level.span(slots))
   expect spans.map(span => (span.start, span.end)) == [(3, 5), (1, 3), (0, 1), (0, 0)]
 }
 
 test "the levels share out all the runs" (sizes: List<Size>, flush: FlushBytes, fanout: Fanout) {
-  slots = idle(sizes)
+  slots = free_slots(sizes)
   var end = slots.size
   for level in ladder(flush, fanout) {
     expect level.span(slots).end == end
@@ -44,7 +42,7 @@ test chosen {
 }
 
 test "a merge neither takes nor jumps over a run that's being merged" {
-  var slots = idle([10, 10, 10, 10, 10])
+  var slots = free_slots([10, 10, 10, 10, 10])
   slots[2].merge = MergeId(0)
   expect first_level.choose(slots, 99) == Span { start: 3, end: 5 }
   expect first_level.choose(slots[..4], 99) == Span { start: 0, end: 2 }
@@ -52,7 +50,7 @@ test "a merge neither takes nor jumps over a run that's being merged" {
 }
 
 test "runs that are being merged don't make a level full" {
-  var slots = idle([30, 30, 21, 10, 10])
+  var slots = free_slots([30, 30, 21, 10, 10])
   for edit slot in slots[..2] { slot.merge = MergeId(0) }
   expect first_level.choose(slots, 99) == Span { start: 3, end: 5 }
 }
@@ -64,7 +62,8 @@ test "a level of the largest runs doesn't overflow" {
 
 // The spare space is 70 bytes, and every case begins with a stuck run.
 fn chosen_among_stuck(sizes: [Size], room: Size, wanted: Int) -> (Int, Int)? {
-  first_level.choose_among_stuck(idle(sizes), 70, room, wanted).map(span => (span.start, span.end))
+  first_level.choose_among_stuck(free_slots(sizes), 70, room, wanted)
+    .map(span => (span.start, span.end))
 }
 
 test chosen_among_stuck {
@@ -81,9 +80,9 @@ test chosen_among_stuck {
 }
 
 test "a run is stuck if it has neighbors, and fits with none of them" {
-  expect census(idle([99]), 70) == Census { stuck: 0, idle_loose: 1 }
-  expect census(idle([35, 35, 36, 35]), 70) == Census { stuck: 2, idle_loose: 2 }
-  var slots = idle([10, 10, 10])
+  expect census(free_slots([99]), 70) == Census { stuck: 0, idle_loose: 1 }
+  expect census(free_slots([35, 35, 36, 35]), 70) == Census { stuck: 2, idle_loose: 2 }
+  var slots = free_slots([10, 10, 10])
   for edit slot in slots[..2] { slot.merge = MergeId(0) }
   expect census(slots, 20) == Census { stuck: 0, idle_loose: 1 }
 }

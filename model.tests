@@ -1,6 +1,4 @@
-import ./runs { Run }
-
-fn slots(sizes: [Size]) -> List<Slot> { sizes.map(bytes => Slot { run: Run { id: 0, bytes } }) }
+import ./runs { free_slots }
 
 test "with no reports, the costs are the guesses" {
   expect Model.new(1000).costs(3.0, 5.0)
@@ -11,7 +9,7 @@ test "a write's cost comes from the sizes of flushes and the times of merges" {
   var model = Model.new(1000)
   model.learn_operations(Operations { writes: 10 }, 0)
   model.learn_flush(400)
-  model.learn_merge(0, slots([400, 400]), 800, 400us)
+  model.learn_merge(0, free_slots([400, 400]), 800, 400us)
   expect model.costs(3.0, 0.0).write == 3.0 * 40.0 * 0.5
 }
 
@@ -36,7 +34,7 @@ fn Model.learn_rounds(edit self, scale: u8, rounds: Int) {
   for _ in 0..rounds {
     @learn_operations(Operations { writes: 10 }, 0)
     @learn_flush(400 * Int(scale))
-    @learn_merge(0, slots([1000, 1000]), 2000 - 100 * Int(scale), 400us * Int(scale))
+    @learn_merge(0, free_slots([1000, 1000]), 2000 - 100 * Int(scale), 400us * Int(scale))
   }
 }
 
@@ -58,14 +56,14 @@ test "one odd flush or merge moves the model a tenth of the way, and many move i
 test "what isn't timed isn't taken to be free" {
   var model = Model.new(1000)
   model.learn_operations(Operations { lookups: 10, scans: 10, scan_time: 9ms }, 5)
-  model.learn_merge(0, slots([400, 400]), 800, none)
+  model.learn_merge(0, free_slots([400, 400]), 800, none)
   expect model.costs(3.0, 5.0)
     == Costs { write: 3.0, lookup: 60.0, scan: 900.0, rewrites: 3.0, runs: 5.0 }
 }
 
 test "each level has its own overlap" {
   var model = Model.new(1000)
-  model.learn_merge(1, slots([512, 512]), 512, none)
+  model.learn_merge(1, free_slots([512, 512]), 512, none)
   expect model.overlap(0) == 0.0 and model.overlap(1) == 1.0 / 512.0
 }
 

@@ -1,6 +1,6 @@
-const guess = ReadCost { fixed: 20.0, per_run: 2.0 }
+import ./tests/helpers { is_about }
 
-fn is_about(a: F64, b: F64) -> Bool { (a - b).abs() < 0.000_001 }
+const guess = ReadCost { fixed: 20.0, per_run: 2.0 }
 
 // Reports a hundred reads at each of these numbers of runs.
 fn ReadMeter.time_reads(edit self, cost: ReadCost, run_counts: [Size]) {

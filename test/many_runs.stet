@@ -12,9 +12,9 @@ table Shape | base: Size | step: Int {
   shrinking | 20_000     | -1
 }
 
-fn opened(runs: Size, shape: Shape) -> Tuner {
+fn Shape.store(self, runs: Size) -> Tuner {
   options = Options { flush_bytes: 1000, spare_bytes: ample, fanout: 2 }
-  Tuner.open(options, List.filled_by(runs, id => Run { id, bytes: shape.base + shape.step * id }))
+  Tuner.open(options, List.filled_by(runs, id => Run { id, bytes: @base + @step * id }))
 }
 
 fn best_time(work: fn()) -> Duration {
@@ -29,7 +29,7 @@ fn best_time(work: fn()) -> Duration {
 }
 
 fn time_to_report(runs: Size) -> Duration {
-  var tuner = opened(runs, :even)
+  var tuner = Shape.even.store(runs)
   best_time(() => {
     for _ in 0..20_000 { tuner.observe(Operations { lookups: 1, scans: 1 }) }
   })
@@ -37,7 +37,7 @@ fn time_to_report(runs: Size) -> Duration {
 
 // The slowest run to resize is the newest, in a catch-up merge of the whole store.
 fn time_to_resize() -> Duration {
-  var tuner = opened(most_runs, :even)
+  var tuner = Shape.even.store(most_runs)
   tuner.observe(Operations { scans: 1000 })
   if tuner.start_catch_up(ample)?.runs.size != most_runs { panic("the merge left runs out") }
   best_time(() => {
@@ -48,7 +48,7 @@ fn time_to_resize() -> Duration {
 fn main() -> u8 {
   var slowest = 0s, took_every_run = false
   for shape in Shape.all {
-    var tuner = opened(most_runs, shape)
+    var tuner = shape.store(most_runs)
     for scans in [0, 1, 1000] {
       tuner.observe(Operations { scans })
       for offer in [0, 10_000_000, ample] {

@@ -2,6 +2,7 @@
 // tries every merge. Sizes are in hundreds of bytes, so that all times are whole microseconds.
 import mergetuner { CatchUp, Merge, Operations, Options, Run, Tuner }
 import random
+import ./helpers { bytes_of }
 
 type Hundreds = Size where it <= 120
 
@@ -40,7 +41,6 @@ fn options(spare_bytes: Size) -> Options {
   Options { flush_bytes: 1000, spare_bytes, fanout: 3, lowest_limit: 3, half_life: 100 }
 }
 
-fn bytes_of(runs: [Run]) -> Int { runs.sum(run => run.bytes) }
 fn Store.needed(self) -> Int { @running.sum(running => bytes_of(running.merge.runs)) }
 fn Store.is_merging(self, run: Run) -> Bool { @running.any(running => running.merge.runs.has(run)) }
 

@@ -1,18 +1,14 @@
 // Checks what a store's timed reads make the tuner believe that a run costs.
 import mergetuner { CatchUp, Costs, Operations, Options, Run, Tuner }
+import ./helpers { ample, finish, fixed, is_about, must_catch_up, must_start, opened }
 
-const ample = 1_000_000_000_000
-const flush_bytes = 4_000_000
-const usual = Options { flush_bytes, spare_bytes: ample }
+const flush_bytes: Size = 4_000_000
+const large_flushes = Options { flush_bytes, spare_bytes: ample }
 
 // The least that a run may be believed to add, in microseconds.
 table Kind | least: F64 {
   lookup   | 0.02
   scan     | 0.5
-}
-
-fn opened(runs: Size, options: Options = usual) -> Tuner {
-  Tuner.open(options, List.filled_by(runs, id => Run { id, bytes: options.flush_bytes }))
 }
 
 fn Kind.reads(self, count: Size, time: mergetuner.Elapsed? = none) -> Operations {
@@ -38,7 +34,7 @@ fn Tuner.must_preview(self) -> CatchUp {
 }
 
 test "one slow report doesn't stop catch-up merges for good" {
-  var tuner = Tuner.new(usual)
+  var tuner = Tuner.new(large_flushes)
   for id in 1..=7 {
     tuner.observe(Operations { writes: 40_000 })
     tuner.add_run(Run { id, bytes: flush_bytes })
@@ -54,13 +50,13 @@ test "one slow report doesn't stop catch-up merges for good" {
 }
 
 test "the runs together never account for more than all of a read's time" {
-  var tuner = opened(10, Options { ..usual, flush_bytes: 1000 })
+  var tuner = opened(List.filled(10, Size(1000)))
   tuner.time_reads(:scan, 1000, 1)
   expect tuner.must_preview() == CatchUp { runs: tuner.runs(), saving: 900.0, price: 100.0 }
 }
 
 // No ordinary merge comes due in a store of up to eight runs.
-const fixed_at_8 = Options { flush_bytes: 1000, spare_bytes: ample, lowest_limit: 8 }
+const fixed_at_8 = fixed(8)
 
 type FewRuns = Size where 1 <= it <= 6
 type Reads = Size where 1 <= it <= 1_000_000_000
@@ -83,8 +79,6 @@ fn Tuner.belief(self, kind: Kind) -> F64 {
   expect is_about(added, 2.0 * toll)
   toll
 }
-
-fn is_about(a: F64, b: F64) -> Bool { (a - b).abs() < 0.000_001 }
 
 type History = List<Timed> where it.size <= 12
 
@@ -115,8 +109,7 @@ test "reads that get faster with more runs leave each run at a hundredth of the 
 }
 
 fn Tuner.catch_up_to_one_run(edit self) {
-  merge = @start_catch_up(ample) else panic("no merge was earned")
-  @finish_merge(merge.id, Run { id: 0, bytes: merge.runs.sum(run => run.bytes) })
+  finish(edit self, must_catch_up(edit self))
   expect @runs().size == 1
 }
 
@@ -127,7 +120,7 @@ fn Tuner.forecasts(self, kind: Kind, micros: Int, share: F64 = 0.01) -> Bool {
 test "after an opened store's first merge, a read is forecast at what it has been taking" {
   kind = each(Kind.all)
   (before, after) = each((800, 420), (100_100, 5100))
-  var tuner = opened(20)
+  var tuner = opened(List.filled(20, flush_bytes), large_flushes)
   tuner.time_reads(kind, 1_000_000, before)
   tuner.catch_up_to_one_run()
   tuner.time_reads(kind, 100_000, after)
@@ -136,9 +129,9 @@ test "after an opened store's first merge, a read is forecast at what it has bee
 
 test "a few misleading reads before a merge don't spoil the forecast after it" {
   kind = each(Kind.all)
-  var tuner = opened(19, Options { ..usual, lowest_limit: 20, highest_limit: 20 })
+  var tuner = opened(List.filled(19, flush_bytes), fixed(20, large_flushes))
   tuner.time_reads(kind, 10, each(700, 900))
-  tuner.add_run(Run { id: 19, bytes: flush_bytes })
+  tuner.add_run(Run { id: 20, bytes: flush_bytes })
   tuner.time_reads(kind, 1_000_000, 800)
   tuner.observe(kind.reads(100_000_000))  // These earn the merge, however little a run costs.
   tuner.catch_up_to_one_run()
@@ -152,14 +145,14 @@ type Batches = List<Batch> where it.size <= 12
 
 test "reads that are timed exactly at any two numbers of runs give a run's exact cost" (
   kind: Kind,
-  fixed: u8,
+  fixed_micros: u8,
   extra_per_run: u8,
   batches: Batches,
 ) {
   per_run = 1 + Int(extra_per_run)
   var tuner = Tuner.new(fixed_at_8)
   for at, batch in batches {
-    micros = Int(fixed) + per_run * batch.runs
+    micros = Int(fixed_micros) + per_run * batch.runs
     tuner.set_runs(batch.runs)
     tuner.time_reads(kind, batch.reads, micros)
     if batches[..at].any(earlier => earlier.runs != batch.runs) {
@@ -169,12 +162,12 @@ test "reads that are timed exactly at any two numbers of runs give a run's exact
 }
 
 test "a few misleading reads during an ordinary merge don't spoil the forecast after it" {
-  var tuner = opened(20)
+  var tuner = opened(List.filled(20, flush_bytes), large_flushes)
   tuner.time_reads(:scan, 1_000_000, 800)
-  tuner.add_run(Run { id: 20, bytes: flush_bytes })
-  merge = tuner.start_merge() else panic("no merge was due")
+  tuner.add_run(Run { id: 21, bytes: flush_bytes })
+  merge = must_start(edit tuner)
   tuner.time_reads(:scan, 10, each(780, 860))
-  tuner.finish_merge(merge.id, Run { id: 0, bytes: 21 * flush_bytes })
+  finish(edit tuner, merge)
   tuner.time_reads(:scan, 1_000_000, 420)
   expect tuner.runs().size == 1 and tuner.forecasts(:scan, 420, share: 0.05)
 }

@@ -1,33 +1,11 @@
 // Checks runs whose sizes change, as a store sees them.
-import mergetuner { AllowedLimit, Merge, Operations, Options, Run, Tuner }
-
-const ample = 1_000_000_000
-const usual = Options { flush_bytes: 1000, spare_bytes: ample }
-
-fn fixed(limit: AllowedLimit, spare_bytes: Size = ample) -> Options {
-  Options { ..usual, spare_bytes, lowest_limit: limit, highest_limit: limit }
-}
-
-// The runs get the ids 1, 2, 3 and so on.
-fn numbered(sizes: [Size]) -> List<Run> {
-  List.filled_by(sizes.size, at => Run { id: at + 1, bytes: sizes[at] })
-}
-
-fn added(options: Options, sizes: [Size]) -> Tuner {
-  var tuner = Tuner.new(options)
-  for run in numbered(sizes) { tuner.add_run(run) }
-  tuner
-}
+import mergetuner { Operations, Options, Run, Tuner }
+import ./helpers { added, ample, fixed, must_catch_up, must_start, numbered, opened, usual }
 
 fn Tuner.runs_by_level(self) -> List<Size> { @levels().map(level => level.runs) }
-fn Tuner.must_start(edit self) -> Merge { @start_merge() else panic("no merge was due") }
-
-fn Tuner.must_catch_up(edit self, offer: Size) -> Merge {
-  @start_catch_up(offer) else panic("no merge was earned")
-}
 
 test "a run keeps its id and its place, and takes older runs to the level of its new size" {
-  var tuner = Tuner.open(usual, numbered([20_000, 1000, 1000]))
+  var tuner = opened([20_000, 1000, 1000])
   tuner.resize_run(2, 1500)
   expect tuner.runs() == numbered([20_000, 1500, 1000]) and tuner.runs_by_level() == [2, 1]
   tuner.resize_run(3, 9000)
@@ -39,25 +17,25 @@ test "a run keeps its id and its place, and takes older runs to the level of its
 }
 
 test "a run that grows into the next level is an arrival there" {
-  var tuner = Tuner.open(fixed(2), numbered([20_000, 20_000, 1000, 1000]))
+  var tuner = opened([20_000, 20_000, 1000, 1000], fixed(2))
   tuner.resize_run(3, 7999)
   expect tuner.start_merge() is none
   tuner.resize_run(3, 8000)
-  merge = tuner.must_start()
+  merge = must_start(edit tuner)
   expect merge.runs == numbered([20_000, 20_000, 8000]) and merge.level == 1
 }
 
 test "a run that shrinks moves older ones down, where they're arrivals" {
-  var tuner = Tuner.open(fixed(2), numbered([1000, 20_000, 1000]))
+  var tuner = opened([1000, 20_000, 1000], fixed(2))
   tuner.resize_run(2, 8000)
   expect tuner.start_merge() is none
   tuner.resize_run(2, 7999)
-  merge = tuner.must_start()
+  merge = must_start(edit tuner)
   expect merge.runs == numbered([1000, 7999, 1000]) and merge.level == 0
 }
 
 test "a new size sets a catch-up merge's price, and leaves its saving" {
-  var tuner = Tuner.open(usual, numbered([5000, 5000]))
+  var tuner = opened([5000, 5000])
   tuner.observe(Operations { lookups: 30 })
   expect tuner.preview_catch_up(ample) is none
   tuner.resize_run(1, 1000)
@@ -68,16 +46,16 @@ test "a new size sets a catch-up merge's price, and leaves its saving" {
 }
 
 test "stuck runs are merged once one has shrunk enough" {
-  var tuner = added(fixed(1, 5000), [3000, 3000])
+  var tuner = added([3000, 3000], Options { ..fixed(1), spare_bytes: 5000 })
   expect tuner.levels()[0].is_blocked
   tuner.resize_run(2, 2000)
   expect not tuner.levels()[0].is_blocked
-  expect tuner.must_start().runs == numbered([3000, 2000]) and tuner.reserved_bytes() == 5000
+  expect must_start(edit tuner).runs == numbered([3000, 2000]) and tuner.reserved_bytes() == 5000
 }
 
 test "a merge keeps its id and its runs, and its space follows their sizes" {
-  var tuner = added(fixed(1), [1000, 1000])
-  merge = tuner.must_start()
+  var tuner = added([1000, 1000], fixed(1))
+  merge = must_start(edit tuner)
   tuner.resize_run(1, 1200)
   expect tuner.reserved_bytes() == 2200
   tuner.resize_run(2, 500)
@@ -108,8 +86,8 @@ test "a new size teaches nothing, and changes no limit" {
 }
 
 test "a merge's speed is learned from its inputs' latest sizes" {
-  var tuner = added(fixed(2), [1000, 1000, 1000])
-  merge = tuner.must_start()
+  var tuner = added([1000, 1000, 1000], fixed(2))
+  merge = must_start(edit tuner)
   tuner.resize_run(1, 2000)
   tuner.finish_merge(merge.id, Run { id: 1, bytes: 4000 }, 4ms)
   tuner.add_run(Run { id: 2, bytes: 1000 })
@@ -118,9 +96,9 @@ test "a merge's speed is learned from its inputs' latest sizes" {
 }
 
 test "a run can't outgrow the space that all the merges share, until room is made" {
-  var tuner = added(fixed(1, 21_000), [9000, 9000, 1000, 1000])
-  small = tuner.must_start()
-  large = tuner.must_start()
+  var tuner = added([9000, 9000, 1000, 1000], Options { ..fixed(1), spare_bytes: 21_000 })
+  small = must_start(edit tuner)
+  large = must_start(edit tuner)
   tuner.resize_run(4, 2000)
   expect tuner.resize_run(4, 2001) fails :spare_in_use(21_001)
   expect tuner.runs() == numbered([9000, 9000, 1000, 2000]) and tuner.reserved_bytes() == 21_000
@@ -137,8 +115,8 @@ test "a run can't outgrow the space that all the merges share, until room is mad
 
 test "a run of the largest size is refused in a merge, and accepted outside one" {
   largest = 1 << 56
-  var tuner = added(fixed(1, largest), [1000, 1000])
-  merge = tuner.must_start()
+  var tuner = added([1000, 1000], Options { ..fixed(1), spare_bytes: largest })
+  merge = must_start(edit tuner)
   expect tuner.resize_run(2, largest) fails :spare_in_use(_)
   tuner.cancel_merge(merge.id)
   for id in 1..=2 { tuner.resize_run(id, largest) }
@@ -147,10 +125,10 @@ test "a run of the largest size is refused in a merge, and accepted outside one"
 }
 
 test "a catch-up merge can grow up to its own offer, and no further" {
-  var tuner = Tuner.open(usual, numbered([1000, 1000, 1000, 1000]))
+  var tuner = opened([1000, 1000, 1000, 1000])
   tuner.observe(Operations { scans: 10 })
-  first = tuner.must_catch_up(2500)
-  second = tuner.must_catch_up(3000)
+  first = must_catch_up(edit tuner, 2500)
+  second = must_catch_up(edit tuner, 3000)
   tuner.resize_run(1, 1500)
   expect tuner.resize_run(2, 1001) fails :over_offer(refused) and refused == first.id
   tuner.resize_run(4, 2000)
@@ -162,9 +140,9 @@ test "a catch-up merge can grow up to its own offer, and no further" {
 }
 
 test "a catch-up merge is held to the spare space too, but its offer is the first reason given" {
-  var tuner = Tuner.open(Options { ..usual, spare_bytes: 2200 }, numbered([1000, 1000]))
+  var tuner = opened([1000, 1000], Options { ..usual, spare_bytes: 2200 })
   tuner.observe(Operations { scans: 10 })
-  _ = tuner.must_catch_up(2500)
+  _ = must_catch_up(edit tuner, 2500)
   expect tuner.resize_run(1, 1501) fails :over_offer(_)
   expect tuner.resize_run(1, 1500) fails :spare_in_use(2500)
   tuner.set_spare_bytes(2500)
