@@ -1,71 +1,68 @@
 // Checks what catch-up merges save. A store's cost is what its reads lose to the runs beyond the
 // first, and the price of every merge. No times are reported, so both go by the tuner's guesses.
 import mergetuner { Merge, Operations, Options, Run, Tuner }
+import ./helpers { ample, bytes_of, bytes_read, do_merges, finish, usual, work }
 
-const ample = 1_000_000_000
-
-// Its merges finish at once. The hot runs all hold the same 1,000 bytes of keys, and other keys are
-// never overwritten.
 type Store {
-  tuner: Tuner = Tuner.new(Options { flush_bytes: 1000, spare_bytes: ample, half_life: 1000 }),
+  tuner: Tuner = Tuner.new(Options { ..usual, half_life: 1000 }),
   asks: Bool = false,
-  hot_runs: Set<Int> = Set(),
-  next_id: Int = 0,
+  // The runs from this id on all hold the same 1,000 bytes of keys. No other key is overwritten.
+  first_hot_id: Int = Int.max_value(),
   cost: F64 = 0.0,
   catch_ups: Int = 0,
 }
 
+fn merged_bytes(runs: [Run], first_hot_id: Int) -> Size {
+  bytes_of(runs) - 1000 * max(runs.count(run => run.id >= first_hot_id) - 1, 0)
+}
+
 fn Store.runs(self) -> Int { @tuner.runs().size }
 
-fn Store.new_run(edit self, bytes: Size, is_hot: Bool) -> Run {
-  @next_id += 1
-  if is_hot { @hot_runs.add(@next_id) }
-  Run { id: @next_id, bytes }
-}
-
-fn Store.observe(edit self, done: Operations) {
+fn Store.pay_for_reads(edit self, done: Operations) {
   @cost += F64((2 * done.lookups + 50 * done.scans) * max(@runs() - 1, 0))
-  @tuner.observe(done)
 }
 
-fn Store.perform(edit self, merge: Merge) {
-  bytes = merge.runs.sum(run => run.bytes)
-  hot = merge.runs.count(run => @hot_runs.has(run.id))
-  @cost += F64(bytes) / 100.0
-  @tuner.finish_merge(merge.id, @new_run(bytes - 1000 * max(hot - 1, 0), is_hot: hot > 0))
-}
+fn Store.pay_for_merges(edit self, merges: [Merge]) { @cost += F64(bytes_read(merges)) / 100.0 }
 
-fn Store.do_every_merge(edit self) {
-  loop {
-    while @tuner.start_merge() is some(merge) { @perform(merge) }
-    if not @asks { return }
-    @perform(@tuner.start_catch_up(ample) else return)
+// If the store asks, this does every catch-up merge, and the ordinary ones that each brings due.
+fn Store.catch_up(edit self) {
+  merged = merged_bytes(_, @first_hot_id)
+  while @asks and @tuner.start_catch_up(ample) is some(merge) {
+    finish(edit @tuner, merge, merged)
+    @pay_for_merges([merge] + do_merges(edit @tuner, merged))
     @catch_ups += 1
   }
 }
 
-fn Store.work(edit self, done: Operations, flushes: Int, is_hot: Bool = false) {
+fn Store.scan_once(edit self) {
+  @pay_for_reads(Operations { scans: 1 })
+  @tuner.observe(Operations { scans: 1 })
+  expect do_merges(edit @tuner).is_empty()
+  @catch_up()
+}
+
+fn Store.work(edit self, done: Operations, flushes: Int) {
+  merged = merged_bytes(_, @first_hot_id)
   for _ in 0..flushes {
-    @observe(done)
-    @tuner.add_run(@new_run(1000, is_hot))
-    @do_every_merge()
+    @pay_for_reads(done)
+    @pay_for_merges(work(edit @tuner, done, 1, merged_bytes: merged))
+    @catch_up()
   }
 }
 
+// Any later flush is of the hot keys.
 fn loaded(asks: Bool) -> Store {
   var store = Store {}
   store.work(Operations { writes: 10 }, 303)
   expect store.runs() == 16
-  Store { ..store, asks, cost: 0.0 }
+  Store { ..store, asks, first_hot_id: 304, cost: 0.0 }
 }
 
 test "a store that's loaded and then only read is merged down to one run" {
   var asking = loaded(asks: true), silent = loaded(asks: false)
   for _ in 0..1000 {
-    asking.observe(Operations { scans: 1 })
-    asking.do_every_merge()
-    silent.observe(Operations { scans: 1 })
-    silent.do_every_merge()
+    asking.scan_once()
+    silent.scan_once()
   }
 
   expect asking.runs() == 1 and asking.cost < 20_000.0
@@ -74,8 +71,8 @@ test "a store that's loaded and then only read is merged down to one run" {
 
 test "older runs are merged while all writes go to a few hot keys" {
   var asking = loaded(asks: true), silent = loaded(asks: false)
-  asking.work(Operations { writes: 10, scans: 10 }, 1500, is_hot: true)
-  silent.work(Operations { writes: 10, scans: 10 }, 1500, is_hot: true)
+  asking.work(Operations { writes: 10, scans: 10 }, 1500)
+  silent.work(Operations { writes: 10, scans: 10 }, 1500)
   expect asking.runs() <= 3 and silent.runs() == 11
   expect asking.cost < silent.cost / 5.0
 }

@@ -1,6 +1,6 @@
 // What the tests share. The slow models, in rules.tests and catch_up_model.tests, keep their own
 // records of a store.
-import mergetuner { AllowedLimit, Merge, Options, Run, Tuner }
+import mergetuner { AllowedLimit, Merge, Operations, Options, Run, Tuner }
 
 // More spare space, or a larger offer, than any test's merges need.
 pub const ample = 1_000_000_000_000
@@ -44,16 +44,47 @@ pub fn must_catch_up(edit tuner: Tuner, offer: Size = ample) -> Merge {
   tuner.start_catch_up(offer) else panic("no merge was earned")
 }
 
-// The output is as large as the inputs, unless its size is given. It keeps the newest input's id,
-// so ids go on rising with age, and flush never uses one twice.
+// The output's size is merged_bytes of the inputs, so by default nothing is overwritten. It keeps
+// the newest input's id, so ids go on rising with age, and flush never uses one twice.
 pub fn finish(
   edit tuner: Tuner,
   merge: Merge,
-  bytes: Size? = none,
+  merged_bytes: fn([Run]) -> Size = bytes_of,
   time: mergetuner.Elapsed? = none,
 ) {
   newest = merge.runs[merge.runs.size - 1]
-  tuner.finish_merge(merge.id, Run { id: newest.id, bytes: bytes else bytes_of(merge.runs) }, time)
+  tuner.finish_merge(merge.id, Run { id: newest.id, bytes: merged_bytes(merge.runs) }, time)
 }
+
+// Does ordinary merges until none is due, and returns them. Each finishes at once, and isn't timed.
+pub fn do_merges(edit tuner: Tuner, merged_bytes: fn([Run]) -> Size = bytes_of) -> List<Merge> {
+  var merges = List<Merge>()
+  while tuner.start_merge() is some(merge) {
+    finish(edit tuner, merge, merged_bytes)
+    merges.push(merge)
+  }
+
+  merges
+}
+
+// For each flush, reports the operations, adds a run and does the merges. Returns all of those.
+pub fn work(
+  edit tuner: Tuner,
+  done: Operations,
+  flushes: Int,
+  bytes: Size = 1000,
+  merged_bytes: fn([Run]) -> Size = bytes_of,
+) -> ignorable List<Merge> {
+  var merges = List<Merge>()
+  for _ in 0..flushes {
+    tuner.observe(done)
+    flush(edit tuner, bytes)
+    merges += do_merges(edit tuner, merged_bytes)
+  }
+
+  merges
+}
+
+pub fn bytes_read(merges: [Merge]) -> Int { merges.sum(merge => bytes_of(merge.runs)) }
 
 pub fn is_about(a: F64, b: F64) -> Bool { (a - b).abs() < 0.000_001 }

@@ -23,8 +23,10 @@ test "a level that has had a merge with ample room is at its target" (
   var tuner = opened(existing.map(bytes => Size(bytes)), fixed(limit, small_levels))
   for Flush { bytes, surviving } in flushes {
     flush(edit tuner, bytes)
+
+    // The limit is checked after each merge, since the next one may put another run in its level.
     while tuner.start_merge() is some(merge) {
-      finish(edit tuner, merge, merged_bytes(merge.runs, surviving))
+      finish(edit tuner, merge, runs => merged_bytes(runs, surviving))
       expect tuner.levels()[merge.level].limit == limit
     }
   }
