@@ -1,5 +1,5 @@
 import ./tests/helpers {
-  added, bytes_read, finish, fixed, flush, must_start, opened, sizes_of, work,
+  added, bytes_read, finish, fixed, flush, must_start, opened, sizes_of, usual, work,
 }
 
 const small = Options { flush_bytes: 1000, spare_bytes: 1_000_000, half_life: 100 }
@@ -10,6 +10,12 @@ test "under writes, a level collects runs until it can make one for the next lev
   var tuner = Tuner.new(small)
   expect work(edit tuner, writing, 19).map(merge => merge.runs.size) == [8, 8]
   expect sizes_of(tuner.runs()) == [8000, 8000, 1000, 1000, 1000]
+}
+
+test "an output may skip levels" {
+  var tuner = Tuner.new(Options { ..usual, fanout: 2 })
+  expect work(edit tuner, writing, 7).is_empty() and work(edit tuner, writing, 1).size == 1
+  expect tuner.levels().map(level => level.runs) == [0, 0, 0, 1]
 }
 
 test "under scans, each level is kept to one run" {
@@ -91,6 +97,20 @@ test "a level is blocked when another merge is using the space that it needs" {
   tuner.set_spare_bytes(4000)
   expect not tuner.levels()[0].is_blocked
   expect tuner.start_merge()?.runs == tuner.runs()[2..]
+}
+
+test "a refused cut in the spare space is forgotten, unless it's reported again" {
+  var tuner = added([1000, 1000], Options { ..fixed(1), spare_bytes: 1_000_000 })
+  merge = must_start(edit tuner)
+  expect tuner.set_spare_bytes(1500) fails :spare_in_use(2000)
+  finish(edit tuner, merge)
+  var told_again = copy tuner
+  flush(edit tuner)
+  expect sizes_of(must_start(edit tuner).runs) == [2000, 1000]
+
+  told_again.set_spare_bytes(1500)
+  flush(edit told_again)
+  expect told_again.start_merge() is none and told_again.levels()[0].is_blocked
 }
 
 test "a run is in the level that its size and the fanout give it" {

@@ -1,7 +1,7 @@
 // Checks catch-up merges as a store sees them. Unless times are reported, a run adds 2 us to a
 // lookup and 50 us to a scan, and merging a byte takes 0.01 us.
 import mergetuner { CatchUp, Operations, Options, Run, Tuner }
-import ./helpers { ample, finish, fixed, ids, must_catch_up, must_start, opened, usual }
+import ./helpers { ample, finish, fixed, flush, ids, must_catch_up, must_start, opened, usual }
 
 fn Tuner.scan(edit self, scans: Size) { @observe(Operations { scans }) }
 
@@ -132,4 +132,17 @@ test "a catch-up merge's output may bring an ordinary merge due" {
   expect tuner.start_merge() is none
   finish(edit tuner, merge)
   expect tuner.start_merge().map(next => ids(next.runs)) == [1, 2, 3, 5]
+}
+
+test "a catch-up merge uses no turn" {
+  var tuner = opened([9000, 9000, 1000, 1000], fixed(2))
+  tuner.scan(1)
+  canceled = must_catch_up(edit tuner, 2000)
+  expect (ids(canceled.runs), canceled.level) == ([3, 4], 0)
+  tuner.cancel_merge(canceled.id)
+  for bytes in [9000, 1000, 1000, 1000] { flush(edit tuner, bytes) }
+  first = must_start(edit tuner)
+  second = must_start(edit tuner)
+  expect (ids(first.runs), first.level) == ([6, 7, 8], 0)
+  expect (ids(second.runs), second.level) == ([1, 2, 3, 4, 5], 1)
 }

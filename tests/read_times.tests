@@ -1,6 +1,6 @@
 // Checks what a store's timed reads make the tuner believe that a run costs.
 import mergetuner { CatchUp, Costs, Operations, Options, Run, Tuner }
-import ./helpers { ample, finish, fixed, is_about, must_catch_up, must_start, opened }
+import ./helpers { ample, finish, fixed, flush, is_about, must_catch_up, must_start, opened }
 
 const flush_bytes: Size = 4_000_000
 const large_flushes = Options { flush_bytes, spare_bytes: ample }
@@ -106,6 +106,19 @@ test "reads that get faster with more runs leave each run at a hundredth of the 
   }
 
   expect tuner.belief(kind) == kind.least
+}
+
+test "the latest reads only count at once past twenty times the weight" {
+  (scans, per_run) = each((146, "10.00"), (147, "19.51"))
+  var tuner = Tuner.new(fixed_at_8)
+  for (runs, reads, micros_each) in [(1, 100, 110), (2, 100, 120), (6, scans, 200)] {
+    while tuner.runs().size < runs { flush(edit tuner) }
+    tuner.time_reads(:scan, reads, micros_each)
+  }
+
+  before = tuner.forecast().now.scan
+  flush(edit tuner)
+  expect (tuner.forecast().now.scan - before).to_fixed(2) == per_run
 }
 
 fn Tuner.catch_up_to_one_run(edit self) {

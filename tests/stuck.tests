@@ -130,6 +130,17 @@ test "with any space, more reads mean fewer runs and more writes mean less rewri
   expect more_runs > 2 * room and less_rewriting > 0.0
 }
 
+// README.md lists this among the known limits.
+test "with uneven flushes, scans can leave more runs than writes alone" {
+  (done, runs) = each((scanning, 375), (writing, 336))
+  var tuner = Tuner.new(with_spare(15_000))
+  for _ in 0..1500 {
+    for bytes in [1500, 500] { work(edit tuner, done, 1, bytes) }
+  }
+
+  expect tuner.runs().size == runs
+}
+
 test "a run that overwrites keep from becoming stuck isn't rewritten for every flush" {
   room: Room = each(4, 7, 20, 63)
   var tuner = opened([room * 1000, room * 1000], Options { ..with_spare(room * 1000), fanout: 64 })

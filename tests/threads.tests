@@ -1,8 +1,10 @@
 // Checks stores that have only a few merge threads, so that levels have to wait for one.
 import mergetuner { Merge, Operations, Options, Run, Tuner }
+import ./helpers { ample, bytes_of }
 
 const flush_bytes = 4_000_000
 const gigabyte = 1_000_000_000
+const large_flushes = Options { flush_bytes, spare_bytes: ample }
 
 data Running { merge: Merge, time: mergetuner.Elapsed, ends: Duration }
 
@@ -10,14 +12,14 @@ data Running { merge: Merge, time: mergetuner.Elapsed, ends: Duration }
 // The store has a gigabyte of live data.
 type Store {
   threads: Int,
-  tuner: Tuner = Tuner.new(Options { flush_bytes, spare_bytes: 1000 * gigabyte }),
+  tuner: Tuner = Tuner.new(large_flushes),
   now: Duration = 0s,
   running: List<Running> = [],
   next_id: Int = 0,
   merged_levels: Set<Int> = Set(),
 }
 
-fn Store.bytes(self) -> Int { @tuner.runs().sum(run => run.bytes) }
+fn Store.bytes(self) -> Int { bytes_of(@tuner.runs()) }
 
 fn Store.new_run(edit self, bytes: Size) -> Run {
   @next_id += 1
@@ -26,7 +28,7 @@ fn Store.new_run(edit self, bytes: Size) -> Run {
 
 fn Store.start_merges(edit self) {
   while @running.size < @threads and @tuner.start_merge() is some(merge) {
-    time = 1us * (merge.runs.sum(run => run.bytes) / 100)
+    time = 1us * (bytes_of(merge.runs) / 100)
     @merged_levels.add(merge.level)
     @running.push(Running { merge, time, ends: @now + time })
   }
@@ -66,4 +68,12 @@ test "under heavy scans, one or two threads still merge the higher levels" {
   mean_runs = store.work(5000, interval, scans: 10_000)
   expect store.bytes() < 6 * gigabyte and store.merged_levels.has_all(Set.of([0, 1, 2]))
   if interval == 120ms { expect mean_runs <= 150 }
+}
+
+// README.md lists this among the known limits.
+test "when threads can't keep up, scans leave more runs, and a higher lowest limit helps" {
+  set_time_limit(120s)
+  (scans, lowest_limit, mean_runs) = each((10_000, 1, 75), (0, 1, 36), (10_000, 3, 32))
+  var store = Store { threads: 2, tuner: Tuner.new(Options { ..large_flushes, lowest_limit }) }
+  expect store.work(5000, 80ms, scans) == mean_runs
 }
