@@ -35,6 +35,12 @@ fn main() {
 }
 ```
 
+It prints:
+
+```text
+1 runs, 320 us a scan, 5 us a write
+```
+
 | Call | What it does |
 |-|-|
 | `Tuner.new(options)`, `Tuner.open(options, runs)` | Starts on an empty store, or on one that has these runs, oldest first. |
