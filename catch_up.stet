@@ -91,7 +91,7 @@ fn Terms.advance(self, edit starts: Starts, end: Size) {
   claim starts.totals == old starts.totals and @are_starts_for(starts, end)
 
   starts.add_next()
-  is_free = @slots[end - 2].is_idle() and @slots[end - 1].is_idle()
+  is_free = @slots[end - 2].is_free() and @slots[end - 1].is_free()
   while starts.oldest < starts.next
       and (not is_free or starts.totals.bytes[end] - starts.totals.bytes[starts.oldest] > @room) {
     invariant starts.oldest >= old starts.oldest

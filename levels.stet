@@ -95,28 +95,28 @@ pub fn is_stuck(slots: [Slot], at: Int, spare: Size) -> Bool {
 }
 
 // How many of a level's runs are stuck, and how many of the others are in no merge.
-pub data Census { stuck: Size, idle_loose: Size }
+pub data Census { stuck: Size, free_loose: Size }
 
 pub fn census(slots: [Slot], spare: Size) -> Census {
   claim result.stuck == range_list(0, slots.size).count(at => is_stuck(slots, at, spare))
-  claim result.idle_loose
-    == range_list(0, slots.size).count(at => slots[at].is_idle() and not is_stuck(slots, at, spare))
+  claim result.free_loose
+    == range_list(0, slots.size).count(at => slots[at].is_free() and not is_stuck(slots, at, spare))
 
-  spec idle = slots.count(slot => slot.is_idle())
-  claim idle - result.stuck <= result.idle_loose <= min(idle, slots.size - result.stuck)
+  spec free = slots.count(slot => slot.is_free())
+  claim free - result.stuck <= result.free_loose <= min(free, slots.size - result.stuck)
 
-  var stuck = 0, idle_loose = 0
+  var stuck = 0, free_loose = 0
   for at, slot in slots {
     invariant stuck == range_list(0, at).count(done => is_stuck(slots, done, spare))
-    invariant idle_loose
-      == range_list(0, at).count(done => slots[done].is_idle() and not is_stuck(slots, done, spare))
+    invariant free_loose
+      == range_list(0, at).count(done => slots[done].is_free() and not is_stuck(slots, done, spare))
 
-    invariant idle_loose <= slots[..at].count(done => done.is_idle()) <= idle_loose + stuck <= at
+    invariant free_loose <= slots[..at].count(done => done.is_free()) <= free_loose + stuck <= at
 
-    if is_stuck(slots, at, spare) { stuck += 1 } else if slot.is_idle() { idle_loose += 1 }
+    if is_stuck(slots, at, spare) { stuck += 1 } else if slot.is_free() { free_loose += 1 }
   }
 
-  Census { stuck, idle_loose }
+  Census { stuck, free_loose }
 }
 
 // Chooses what to merge, given just this level's runs and the bytes that the merge may use.
@@ -127,12 +127,12 @@ pub fn census(slots: [Slot], spare: Size) -> Census {
 pub fn Level.choose(self, slots: [Slot], room: Size, wanted: Int = 2) -> Span? {
   claim if result is some(span) {
     span.start + 2 <= span.end <= slots.size
-      and (every at in span.start..span.end { slots[at].is_idle() })
+      and (every at in span.start..span.end { slots[at].is_free() })
       and slots[span.start..span.end].sum(slot => slot.run.bytes) <= room
   }
 
   claim if result is some(span) and span.size() < wanted and span.start > 0 {
-    not slots[span.start - 1].is_idle()
+    not slots[span.start - 1].is_free()
       or slots[span.start - 1..span.end].sum(slot => slot.run.bytes) > room
   }
 
@@ -143,14 +143,14 @@ pub fn Level.choose(self, slots: [Slot], room: Size, wanted: Int = 2) -> Span? {
   claim if slots.size >= 2 and pair_fits(slots, slots.size - 1, room) { result?.end == slots.size }
 
   newest = try newest_pair(slots, room)
-  is_full = total_bytes(slots.filter(slot => slot.is_idle())) >= @ceiling
+  is_full = total_bytes(slots.filter(slot => slot.is_free())) >= @ceiling
   var start = newest - 1, taken = slots[newest - 1].run.bytes + slots[newest].run.bytes
   while start > 0 {
     invariant taken == slots[start..newest + 1].sum(slot => slot.run.bytes) and taken <= room
     decreases start
 
     older = slots[start - 1]
-    if not older.is_idle() or older.run.bytes > room - taken { break }
+    if not older.is_free() or older.run.bytes > room - taken { break }
     if newest + 1 - start >= wanted and older.run.bytes > taken and not is_full { break }
     start -= 1
     taken += older.run.bytes
@@ -173,12 +173,12 @@ pub fn Level.choose_among_stuck(
 ) -> Span? {
   claim if result is some(span) {
     span.start + 2 <= span.end <= slots.size
-      and (every at in span.start..span.end { slots[at].is_idle() })
+      and (every at in span.start..span.end { slots[at].is_free() })
       and slots[span.start..span.end].sum(slot => slot.run.bytes) <= room
   }
 
   claim if result is some(span) and span.size() < wanted and span.start > 0 {
-    not slots[span.start - 1].is_idle()
+    not slots[span.start - 1].is_free()
       or slots[span.start - 1..span.end].sum(slot => slot.run.bytes) > room
   }
 
@@ -201,7 +201,7 @@ pub fn Level.choose_among_stuck(
 fn oldest_merge(slots: [Slot], spare: Size, room: Size) -> Span? {
   claim if result is some(span) {
     span.start + 2 <= span.end <= slots.size
-      and (every at in span.start..span.end { slots[at].is_idle() })
+      and (every at in span.start..span.end { slots[at].is_free() })
       and slots[span.start..span.end].sum(slot => slot.run.bytes) <= room
   }
 
@@ -220,7 +220,7 @@ fn oldest_merge(slots: [Slot], spare: Size, room: Size) -> Span? {
   // Overwrites can keep a large run from ever becoming stuck, and it would be rewritten for every
   // flush or two. So it's left out if it only has room for a few of the runs that have collected.
   is_large = 2 * slots[span.start].run.bytes > spare
-  if is_large and few_runs_factor * span.size() < census(slots, spare).idle_loose {
+  if is_large and few_runs_factor * span.size() < census(slots, spare).free_loose {
     without_it = longest_merge(slots, oldest, room)
     if without_it.size() > span.size() { return without_it }
   }
@@ -232,14 +232,14 @@ fn oldest_merge(slots: [Slot], spare: Size, room: Size) -> Span? {
 fn longest_merge(slots: [Slot], start: Size, room: Size) -> Span {
   require start <= slots.size
   claim result.start == start and result.end <= slots.size
-  claim every at in start..result.end { slots[at].is_idle() }
+  claim every at in start..result.end { slots[at].is_free() }
   claim slots[start..result.end].sum(slot => slot.run.bytes) <= room
-  claim if result.end < slots.size and slots[result.end].is_idle() {
+  claim if result.end < slots.size and slots[result.end].is_free() {
     slots[start..result.end + 1].sum(slot => slot.run.bytes) > room
   }
 
   var end = start, taken = 0
-  while end < slots.size and slots[end].is_idle() and slots[end].run.bytes <= room - taken {
+  while end < slots.size and slots[end].is_free() and slots[end].run.bytes <= room - taken {
     decreases slots.size - end
 
     taken += slots[end].run.bytes
@@ -274,11 +274,11 @@ fn oldest_pair(slots: [Slot], room: Size) -> Size? {
 }
 
 // Whether two of these runs could be merged, given the room.
-pub fn has_idle_pair(slots: [Slot]) -> Bool {
-  claim result == any at in 1..slots.size { slots[at - 1].is_idle() and slots[at].is_idle() }
+pub fn has_free_pair(slots: [Slot]) -> Bool {
+  claim result == any at in 1..slots.size { slots[at - 1].is_free() and slots[at].is_free() }
 
   for at in 1..slots.size {
-    if slots[at - 1].is_idle() and slots[at].is_idle() { return true }
+    if slots[at - 1].is_free() and slots[at].is_free() { return true }
   }
 
   false
@@ -289,5 +289,5 @@ fn pair_fits(slots: [Slot], at: Int, room: Size) -> Bool {
 
   older = slots[at - 1]
   newer = slots[at]
-  older.is_idle() and newer.is_idle() and older.run.bytes + newer.run.bytes <= room
+  older.is_free() and newer.is_free() and older.run.bytes + newer.run.bytes <= room
 }

@@ -80,9 +80,9 @@ test chosen_among_stuck {
 }
 
 test "a run is stuck if it has neighbors, and fits with none of them" {
-  expect census(free_slots([99]), 70) == Census { stuck: 0, idle_loose: 1 }
-  expect census(free_slots([35, 35, 36, 35]), 70) == Census { stuck: 2, idle_loose: 2 }
+  expect census(free_slots([99]), 70) == Census { stuck: 0, free_loose: 1 }
+  expect census(free_slots([35, 35, 36, 35]), 70) == Census { stuck: 2, free_loose: 2 }
   var slots = free_slots([10, 10, 10])
   for edit slot in slots[..2] { slot.merge = MergeId(0) }
-  expect census(slots, 20) == Census { stuck: 0, idle_loose: 1 }
+  expect census(slots, 20) == Census { stuck: 0, free_loose: 1 }
 }

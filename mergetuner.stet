@@ -469,7 +469,7 @@ pub fn Tuner.levels(self) -> List<LevelStatus> {
       and @options.lowest_limit <= status.target <= @options.highest_limit
   }
 
-  targets = @plan(@choices()).limits
+  targets = @plan(@choices()).targets
   List.filled_by(targets.size, at => LevelStatus {
     runs: @schedule.levels[at].span(@schedule.slots).size(),
     limit: @schedule.limits[at].in_force,
@@ -525,7 +525,7 @@ fn Tuner.retune(edit self) {
     limit.in_force <= max(@options.highest_limit, (old @schedule.limits)[at].in_force)
   }
 
-  @schedule.move_limits(@plan(@choices()).limits)
+  @schedule.move_limits(@plan(@choices()).targets)
 }
 
 // Returns what the planner needs to know of each level, from 0 up to that of the oldest run.
@@ -544,7 +544,7 @@ fn Tuner.choices(self) -> List<Choices> {
 }
 
 fn Tuner.plan(self, choices: [Choices]) -> Plan {
-  claim result.limits.size == choices.size
+  claim result.targets.size == choices.size
 
   flush_bytes = @model.typical_flush() else F64(@options.flush_bytes)
   planner.plan(choices, flush_bytes.round().to_int_clamped(0, largest_size), @model.prices())

@@ -30,8 +30,8 @@ pub data Prices {
 pub data Choices { level: Level, fanout: Fanout, overlap: F64, lowest: Limit, highest: Limit }
   where lowest <= highest
 
-// A limit for each level, and the long-run averages that they lead to.
-pub data Plan { limits: List<Limit> = [], rewrites: F64 = 0.0, runs: F64 = 0.0 }
+// A target for each level, and the long-run averages that those limits lead to.
+pub data Plan { targets: List<Limit> = [], rewrites: F64 = 0.0, runs: F64 = 0.0 }
 
 // What one level does under one limit. The first two are for each byte that arrives in it.
 data Outcome {
@@ -43,17 +43,17 @@ data Outcome {
   progress: F64,
 }
 
-// Picks the limits from level 0 upward. Overwritten data never reaches the higher levels, so they
+// Picks the targets from level 0 upward. Overwritten data never reaches the higher levels, so they
 // have less to rewrite, and can afford lower limits.
 pub fn plan(levels: [Choices], flush_bytes: Size, prices: Prices) -> Plan {
-  claim result.limits.size == levels.size
-  claim every at, choices in levels { choices.lowest <= result.limits[at] <= choices.highest }
+  claim result.targets.size == levels.size
+  claim every at, choices in levels { choices.lowest <= result.targets[at] <= choices.highest }
 
   var best = Plan {}, arrival = flush_bytes, traffic = 1.0
   for choices in levels {
     outcome =
       cheapest(choices, arrival, Prices { ..prices, per_rewrite: prices.per_rewrite * traffic })
-    best.limits.push(outcome.limit)
+    best.targets.push(outcome.limit)
     best.rewrites += outcome.rewrites * traffic
     best.runs += outcome.runs
     traffic *= outcome.passed_on

@@ -14,50 +14,50 @@ fn levels_with(overlaps: [F64]) -> List<Choices> {
 
 test "with only writes, each byte is rewritten once for each level" {
   expect plan(levels_with([0.0, 0.0]), 1000, only_writes)
-    == Plan { limits: [7, 7], rewrites: 2.0, runs: 7.0 }
+    == Plan { targets: [7, 7], rewrites: 2.0, runs: 7.0 }
 }
 
 test "with only reads, each level has one run" {
   // A level's merges read 2 + 3 + … + 8 = 35 units, and it's empty for one arrival in 8.
   expect plan(levels_with([0.0, 0.0]), 1000, only_reads)
-    == Plan { limits: [1, 1], rewrites: 2.0 * 35.0 / 8.0, runs: 2.0 * 7.0 / 8.0 }
+    == Plan { targets: [1, 1], rewrites: 2.0 * 35.0 / 8.0, runs: 2.0 * 7.0 / 8.0 }
 }
 
 test "the more that a run costs, the lower the limit" {
-  limits = [0.0, 0.1, 0.5, 1.0, 3.0, 100.0].map(per_run => {
-    plan(levels_with([0.0]), 1000, Prices { per_rewrite: 1.0, per_run }).limits[0]
+  targets = [0.0, 0.1, 0.5, 1.0, 3.0, 100.0].map(per_run => {
+    plan(levels_with([0.0]), 1000, Prices { per_rewrite: 1.0, per_run }).targets[0]
   })
 
-  expect limits == [7, 7, 4, 3, 2, 1]
+  expect targets == [7, 7, 4, 3, 2, 1]
 }
 
 test "a level that little data reaches gets a lower limit" {
   prices = Prices { per_rewrite: 1.0, per_run: 0.3 }
-  expect plan(levels_with([0.0, 0.0]), 1000, prices).limits[1] == 7
-  expect plan(levels_with([1.0 / 4000.0, 0.0]), 1000, prices).limits[1] == 1
+  expect plan(levels_with([0.0, 0.0]), 1000, prices).targets[1] == 7
+  expect plan(levels_with([1.0 / 4000.0, 0.0]), 1000, prices).targets[1] == 1
 }
 
 test "under writes, runs that would fill a level in twos or threes are still merged in eights" {
-  expect plan(levels_with([0.0, 0.0]), each(2000, 3000, 4000, 7999), only_writes).limits == [7, 7]
+  expect plan(levels_with([0.0, 0.0]), each(2000, 3000, 4000, 7999), only_writes).targets == [7, 7]
 }
 
 test "a flush that's too large for a level costs nothing there, and its limit suits the others" {
-  expect plan(levels_with([0.0]), 9000, only_writes) == Plan { limits: [7] }
-  expect plan(levels_with([0.0]), 9000, only_reads) == Plan { limits: [1] }
+  expect plan(levels_with([0.0]), 9000, only_writes) == Plan { targets: [7] }
+  expect plan(levels_with([0.0]), 9000, only_reads) == Plan { targets: [1] }
 }
 
 test "under writes, a limit goes above the fanout if it's allowed to" {
   choices = Choices { level: ladder(1000, 2)[0], fanout: 2, overlap: 0.0, lowest: 1, highest: 8 }
-  expect plan([choices], 1000, only_writes).limits == [7]
+  expect plan([choices], 1000, only_writes).targets == [7]
 }
 
 test "a level that never fills up gains nothing from being allowed higher limits" {
   level = ladder(1000, 2)[0]
   choices = Choices { level, fanout: 2, overlap: 1.0 / 1500.0, lowest: 1, highest: each(8, 64) }
-  limits = [0.3, 1.0, 3.0].map(
-    per_run => plan([choices], 1000, Prices { per_rewrite: 1.0, per_run }).limits[0]
+  targets = [0.3, 1.0, 3.0].map(
+    per_run => plan([choices], 1000, Prices { per_rewrite: 1.0, per_run }).targets[0]
   )
-  expect limits == [4, 2, 1]
+  expect targets == [4, 2, 1]
 }
 
 test "the overlap of a merge of two runs predicts that merge" {
@@ -134,8 +134,8 @@ test "however small the flushes, the plan is near what the schedule does" (
     per_run = 0.01 * 2.0.powi(step)
     picked = plan([choices], 1000, Prices { per_rewrite: 1.0, per_run })
     costs = real.map(outcome => outcome.rewrites + outcome.runs * per_run)
-    expect costs.all(cost => costs[picked.limits[0] - 1] <= 1.25 * cost)
-    expect 0.4 <= picked.rewrites / real[picked.limits[0] - 1].rewrites <= 2.0
+    expect costs.all(cost => costs[picked.targets[0] - 1] <= 1.25 * cost)
+    expect 0.4 <= picked.rewrites / real[picked.targets[0] - 1].rewrites <= 2.0
   }
 }
 

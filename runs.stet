@@ -10,7 +10,7 @@ pub type MergeId = distinct Int
 // A run, and the unfinished merge that has taken it, if there is one.
 pub data Slot { run: Run, merge: MergeId? = none }
 
-pub fn Slot.is_idle(self) -> Bool { @merge is none }
+pub fn Slot.is_free(self) -> Bool { @merge is none }
 
 // The runs from start up to but not including end, which are adjacent in age.
 pub data Span { start: Size, end: Size } where start <= end

@@ -1,6 +1,6 @@
 // Keeps track of the runs and the unfinished merges, and says which merge is due. The rules that
 // keep a store safe are all here, and hold whichever limits the cost model picks.
-import ./levels { Census, Level, census, covers_every_size, has_idle_pair, is_stuck, rises_after }
+import ./levels { Census, Level, census, covers_every_size, has_free_pair, is_stuck, rises_after }
 import ./runs { MergeId, Run, Slot, Span, total_bytes }
 
 // How many runs a level may hold without a merge coming due.
@@ -147,7 +147,7 @@ pub fn Schedule.reserved(self) -> Size {
   for at, slot in @slots {
     invariant total == space_needed(@slots[..at])
 
-    if not slot.is_idle() { total += slot.run.bytes }
+    if not slot.is_free() { total += slot.run.bytes }
   }
 
   total
@@ -212,7 +212,7 @@ pub fn Schedule.top_level_of(self, slots: [Slot]) -> Size {
   level else panic("the last level takes runs of any size, so it starts at 0")
 }
 
-pub spec fn Schedule.idle_runs_in(self, level: Size) -> Int {
+pub spec fn Schedule.free_runs_in(self, level: Size) -> Int {
   require level < @levels.size
 
   range_list(0, @slots.size)
@@ -222,27 +222,27 @@ pub spec fn Schedule.idle_runs_in(self, level: Size) -> Int {
 // Says whether a level has more runs than its limit, apart from those that are being merged.
 pub fn Schedule.is_over_limit(self, level: Size) -> Bool {
   require level < @levels.size
-  claim result == (@idle_runs_in(level) > @limits[level].in_force)
+  claim result == (@free_runs_in(level) > @limits[level].in_force)
 
-  @count_idle(level) > @limits[level].in_force
+  @count_free(level) > @limits[level].in_force
 }
 
-fn Schedule.count_idle(self, level: Size) -> Size {
+fn Schedule.count_free(self, level: Size) -> Size {
   require level < @levels.size
-  claim result == @idle_runs_in(level)
+  claim result == @free_runs_in(level)
 
   span = @levels[level].span(@slots)
-  proof counts_idle_in_span(@levels[level], @slots, span, @slots.size)
-  @slots[span.start..span.end].count(slot => slot.is_idle())
+  proof counts_free_in_span(@levels[level], @slots, span, @slots.size)
+  @slots[span.start..span.end].count(slot => slot.is_free())
 }
 
-proof fn counts_idle_in_span(level: Level, slots: [Slot], span: Span, end: Int) {
+proof fn counts_free_in_span(level: Level, slots: [Slot], span: Span, end: Int) {
   require 0 <= end <= slots.size and span.end <= slots.size
   require every at in 0..slots.size { (span.start <= at < span.end) == level.holds(slots, at) }
   claim range_list(0, end).count(at => level.holds(slots, at) and slots[at].merge is none)
-    == slots[min(span.start, end)..min(span.end, end)].count(slot => slot.is_idle())
+    == slots[min(span.start, end)..min(span.end, end)].count(slot => slot.is_free())
 
-  if end > 0 { counts_idle_in_span(level, slots, span, end - 1) }
+  if end > 0 { counts_free_in_span(level, slots, span, end - 1) }
 }
 
 // Being stuck goes by the whole spare space, and not by what other merges have left of it.
@@ -250,11 +250,11 @@ pub fn Schedule.census_of(self, level: Size) -> Census {
   require level < @levels.size
   spec held = @levels[level].span(@slots)
   claim result == census(@slots[held.start..held.end], @spare)
-  claim @idle_runs_in(level) - result.stuck <= result.idle_loose <= @idle_runs_in(level)
-  claim result.idle_loose + result.stuck <= held.size()
+  claim @free_runs_in(level) - result.stuck <= result.free_loose <= @free_runs_in(level)
+  claim result.free_loose + result.stuck <= held.size()
 
   span = @levels[level].span(@slots)
-  proof counts_idle_in_span(@levels[level], @slots, span, @slots.size)
+  proof counts_free_in_span(@levels[level], @slots, span, @slots.size)
   census(@slots[span.start..span.end], @spare)
 }
 
@@ -269,10 +269,10 @@ pub fn Schedule.count_loose(self, level: Size) -> Size {
 // Says whether a level is over its limit, and its loose runs are over theirs.
 pub fn Schedule.needs_merge(self, level: Size) -> Bool {
   require level < @levels.size
-  claim if @census_of(level).idle_loose > @limits[level].in_force { result }
+  claim if @census_of(level).free_loose > @limits[level].in_force { result }
   claim if @census_of(level).stuck == 0 { result == @is_over_limit(level) }
 
-  @is_over_limit(level) and @census_of(level).idle_loose > @limits[level].loose_in_force
+  @is_over_limit(level) and @census_of(level).free_loose > @limits[level].loose_in_force
 }
 
 // Returns the runs that a level is due to merge, if there's room to merge any.
@@ -287,20 +287,20 @@ pub fn Schedule.due_in(self, level: Size) -> Span? {
 
   // Stuck runs don't bring on a merge of the others.
   spec counted = @census_of(level)
-  claim if result is not none { counted.idle_loose > @limits[level].loose_in_force }
+  claim if result is not none { counted.free_loose > @limits[level].loose_in_force }
 
   // A level that's over its limit, not counting its stuck runs, only goes without a merge if no two
   // of its runs can be merged.
   spec held = @levels[level].span(@slots)
   claim if result is none
-      and (counted.idle_loose > @limits[level].in_force or @needs_merge(level)) {
+      and (counted.free_loose > @limits[level].in_force or @needs_merge(level)) {
     every at in held.start..held.end - 1 { not @can_merge(Span { start: at, end: at + 2 }) }
   }
 
   // A merge only leaves its level above its goal if it can't take the next older run as well.
   spec goal = if counted.stuck == 0 { @limits[level].goal } else { @limits[level].loose_goal }
   claim if result is some(span) and span.start > held.start {
-    counted.idle_loose - span.size() + 1 <= goal
+    counted.free_loose - span.size() + 1 <= goal
       or not @can_merge(Span { start: span.start - 1, end: span.end })
   }
 
@@ -317,11 +317,11 @@ pub fn Schedule.due_in(self, level: Size) -> Span? {
   runs = @slots[span.start..span.end]
   room: Size = @spare - @reserved()
   limit = @limits[level]
-  Census { stuck, idle_loose } = @census_of(level)
+  Census { stuck, free_loose } = @census_of(level)
   chosen = try if stuck == 0 {
-    @levels[level].choose(runs, room, idle_loose - limit.goal + 1)
+    @levels[level].choose(runs, room, free_loose - limit.goal + 1)
   } else {
-    @levels[level].choose_among_stuck(runs, @spare, room, idle_loose - limit.loose_goal + 1)
+    @levels[level].choose_among_stuck(runs, @spare, room, free_loose - limit.loose_goal + 1)
   }
 
   Span { start: span.start + chosen.start, end: span.start + chosen.end }
@@ -340,7 +340,7 @@ pub fn Schedule.is_blocked(self, level: Size) -> Bool {
   }
 
   span = @levels[level].span(@slots)
-  @is_over_limit(level) and @due_in(level) is none and has_idle_pair(@slots[span.start..span.end])
+  @is_over_limit(level) and @due_in(level) is none and has_free_pair(@slots[span.start..span.end])
 }
 
 // Whether this much spare space has room for any two adjacent runs, beside the merges in progress.
@@ -356,18 +356,18 @@ proof fn merges_any_pair(schedule: Schedule, level: Size, spare: Size) {
 
   spec held = schedule.levels[level].span(schedule.slots)
   spec runs = schedule.slots[held.start..held.end]
-  claim if schedule.is_ample(spare) and schedule.is_over_limit(level) and has_idle_pair(runs) {
+  claim if schedule.is_ample(spare) and schedule.is_over_limit(level) and has_free_pair(runs) {
     schedule.with_spare(spare).due_in(level) is not none
   }
 
-  if schedule.is_ample(spare) and schedule.is_over_limit(level) and has_idle_pair(runs) {
+  if schedule.is_ample(spare) and schedule.is_over_limit(level) and has_free_pair(runs) {
     ample = schedule.with_spare(spare)
     prove space_needed(schedule.slots) >= 0
     prove every at in 0..runs.size { not is_stuck(runs, at, spare) }
     prove ample.census_of(level).stuck == 0
     prove ample.needs_merge(level)
     prove every at in 1..runs.size {
-      if runs[at - 1].is_idle() and runs[at].is_idle() {
+      if runs[at - 1].is_free() and runs[at].is_free() {
         ample.can_merge(Span { start: held.start + at - 1, end: held.start + at + 1 })
       }
     }
@@ -582,7 +582,7 @@ pub fn Schedule.remove(edit self, id: Int) -> ignorable Size fails Refusal {
   }
 
   at = @slots.find_where(slot => slot.run.id == id) else fail :unknown_run(id)
-  if not @slots[at].is_idle() { fail :run_is_merging(id) }
+  if not @slots[at].is_free() { fail :run_is_merging(id) }
   @slots.remove(at)
   at
 }

@@ -129,7 +129,7 @@ fn Store.check_no_level_starves(edit self, started: Merge) {
   for level, status in @tuner.levels() {
     if level == started.level {
       @overtaken_by[level].clear()
-    } else if @count_idle_loose(level) > status.limit and @has_room_to_merge(level) {
+    } else if @count_free_loose(level) > status.limit and @has_room_to_merge(level) {
       expect not @overtaken_by[level].has(started.level)
       @overtaken_by[level].add(started.level)
     }
@@ -160,7 +160,7 @@ fn Store.held(self, level: Int) -> List<Int> {
   List.filled_by(@tables.size, at => at).filter(at => @level_of(at) == level)
 }
 
-fn Store.idle(self, level: Int) -> List<Int> {
+fn Store.free(self, level: Int) -> List<Int> {
   @held(level).filter(at => not @is_merging(@tables[at].run()))
 }
 
@@ -174,14 +174,14 @@ fn Store.loose(self, level: Int) -> List<Int> {
   })
 }
 
-fn Store.count_idle_loose(self, level: Int) -> Int {
+fn Store.count_free_loose(self, level: Int) -> Int {
   @loose(level).count(at => not @is_merging(@tables[at].run()))
 }
 
 fn Store.has_room_to_merge(self, level: Int) -> Bool {
-  idle = @idle(level)
-  idle.any(
-    at => idle.has(at + 1)
+  free = @free(level)
+  free.any(
+    at => free.has(at + 1)
       and @tables[at].values.size + @tables[at + 1].values.size <= @spare - @needed()
   )
 }
@@ -189,9 +189,9 @@ fn Store.has_room_to_merge(self, level: Int) -> Bool {
 fn Store.expect_nothing_to_merge(self) {
   for level, status in @tuner.levels() {
     expect status.runs == @held(level).size
-    idle = @idle(level)
-    expect status.is_blocked == (idle.size > status.limit and idle.any(at => idle.has(at + 1)))
-    expect not (@count_idle_loose(level) > status.limit and @has_room_to_merge(level))
+    free = @free(level)
+    expect status.is_blocked == (free.size > status.limit and free.any(at => free.has(at + 1)))
+    expect not (@count_free_loose(level) > status.limit and @has_room_to_merge(level))
   }
 }
 
@@ -219,16 +219,16 @@ fn Store.check_next_merge(edit self) {
   if next is some(merge) {
     start = @position(merge)
     expect @level_of(start) == merge.level and @level_of(start + merge.runs.size - 1) == merge.level
-    expect @idle(merge.level).size > @bounds[merge.level].least
-    expect @count_idle_loose(merge.level) > @loose_bounds[merge.level].least
+    expect @free(merge.level).size > @bounds[merge.level].least
+    expect @count_free_loose(merge.level) > @loose_bounds[merge.level].least
   }
 
   for passed_over in @line {
     if passed_over == next?.level { break }
     if not @has_room_to_merge(passed_over) { continue }
-    idle = @idle(passed_over).size
-    loose = @count_idle_loose(passed_over)
-    expect idle <= @bounds[passed_over].most or loose <= @loose_bounds[passed_over].most
+    free = @free(passed_over).size
+    loose = @count_free_loose(passed_over)
+    expect free <= @bounds[passed_over].most or loose <= @loose_bounds[passed_over].most
 
     // Whichever of the two limits held the merge back, the reported one is at least this.
     edit bounds = @bounds[passed_over]
@@ -250,7 +250,7 @@ fn Store.check_blocked(self) {
   with_space = levels_with_a_merge(ample)
   for level, status in @tuner.levels() {
     expect status.is_blocked
-      == (@idle(level).size > status.limit and not now.has(level) and with_space.has(level))
+      == (@free(level).size > status.limit and not now.has(level) and with_space.has(level))
   }
 }
 
