@@ -169,7 +169,7 @@ pub fn Tuner.open(options: Options, existing: [Run]) -> Tuner fails Refusal {
   // No limit is raised further than its own level's runs need, even in a level that's not in use.
   claim if succeeds {
     every at, limit in result.schedule.limits {
-      limit.in_force
+      limit.first.in_force
         <= max(options.highest_limit, result.schedule.levels[at].span(result.schedule.slots).size())
     }
   }
@@ -441,14 +441,9 @@ pub fn Tuner.forecast(self) -> Forecast {
   tuned = @plan(choices)
   var stuck_runs = 0.0
   for at in 0..choices.size {
-    stuck = @schedule.census_of(at).stuck
-    stuck_runs += F64(stuck)
-    limit = if stuck == 0 {
-      @schedule.limits[at].in_force
-    } else {
-      @schedule.limits[at].loose_in_force
-    }
-
+    counted = @schedule.census_of(at)
+    stuck_runs += F64(counted.stuck)
+    limit = @schedule.limits[at].governing(counted).in_force
     choices[at] = Choices { ..choices[at], lowest: limit, highest: limit }
   }
 
@@ -463,7 +458,7 @@ pub fn Tuner.forecast(self) -> Forecast {
 pub fn Tuner.levels(self) -> List<LevelStatus> {
   claim result.size == @schedule.top_level_of(@schedule.slots) + 1
   claim every at, status in result {
-    status.limit == @schedule.limits[at].in_force
+    status.limit == @schedule.limits[at].first.in_force
       and status.runs == @schedule.levels[at].span(@schedule.slots).size()
       and status.is_blocked == @schedule.is_blocked(at)
       and @options.lowest_limit <= status.target <= @options.highest_limit
@@ -472,7 +467,7 @@ pub fn Tuner.levels(self) -> List<LevelStatus> {
   targets = @plan(@choices()).targets
   List.filled_by(targets.size, at => LevelStatus {
     runs: @schedule.levels[at].span(@schedule.slots).size(),
-    limit: @schedule.limits[at].in_force,
+    limit: @schedule.limits[at].first.in_force,
     target: targets[at],
     is_blocked: @schedule.is_blocked(at),
   })
@@ -522,7 +517,7 @@ fn Tuner.retune(edit self) {
   claim if @schedule.due() is some(due) { (old @schedule).due_in(due.level) == due.span }
   claim @is_retuned()
   claim every at, limit in @schedule.limits {
-    limit.in_force <= max(@options.highest_limit, (old @schedule.limits)[at].in_force)
+    limit.first.in_force <= max(@options.highest_limit, (old @schedule.limits)[at].first.in_force)
   }
 
   @schedule.move_limits(@plan(@choices()).targets)
@@ -553,9 +548,9 @@ fn Tuner.plan(self, choices: [Choices]) -> Plan {
 // Whether each limit has reached its target, or has fallen as far as its level's runs let it.
 spec fn Tuner.is_retuned(self) -> Bool {
   every at, status in @levels() {
-    loose_limit = @schedule.limits[at].loose_in_force
+    second = @schedule.limits[at].second.in_force
     (status.limit == status.target or status.target < status.limit <= status.runs)
-      and (loose_limit == status.target or status.target < loose_limit <= @schedule.count_loose(at))
+      and (second == status.target or status.target < second <= @schedule.count_loose(at))
   }
 }
 

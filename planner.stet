@@ -3,8 +3,8 @@
 // There's no formula for a level's cost. The planner replays the real choice of merges on imagined
 // runs, so its predictions can't drift from what the schedule does.
 import ./levels { Fanout, Level }
+import ./limits { Limit }
 import ./runs { Run, Slot, largest_size, total_bytes }
-import ./schedule { Limit }
 
 // A replay stops once it has taken enough steps to fill the level, and to pass its limit, this many
 // times. If overwrites keep the level from filling up, its merges have settled into a cycle by

@@ -1,20 +1,8 @@
 // Keeps track of the runs and the unfinished merges, and says which merge is due. The rules that
 // keep a store safe are all here, and hold whichever limits the cost model picks.
 import ./levels { Census, Level, census, covers_every_size, has_free_pair, is_stuck, rises_after }
+import ./limits { LevelLimits, Limit, MovingLimit }
 import ./runs { MergeId, Run, Slot, Span, total_bytes }
-
-// How many runs a level may hold without a merge coming due.
-pub type Limit = Size where it >= 1
-
-// A level's limit decides when a merge is due, and its goal is how few runs that merge should
-// leave. Without a goal, a level whose newest run never grows would keep its older runs for ever.
-//
-// Stuck runs never leave, so they'd keep that limit from falling, and the level over it. The loose
-// runs have a limit and a goal of their own, which move in the same way but don't count stuck runs.
-// The first two are kept as well, for when more space frees them: a limit that had fallen below
-// their number could then start a rewrite of the whole store.
-pub data LevelLimit { in_force: Limit, goal: Limit, loose_in_force: Limit, loose_goal: Limit }
-  where loose_in_force <= in_force
 
 // A merge to perform. Its runs are adjacent in age, and are listed oldest first. Its level is that
 // of the oldest.
@@ -46,7 +34,7 @@ pub data Due { level: Size, span: Span }
 
 pub type Schedule {
   pub readonly levels: List<Level>,
-  pub readonly limits: List<LevelLimit>,
+  pub readonly limits: List<LevelLimits>,
   pub readonly slots: List<Slot>,
   pub readonly spare: Size,
   pub readonly merges_started: Int,
@@ -113,15 +101,15 @@ fn input_bytes(slots: [Slot], id: MergeId) -> i128 {
   total_bytes(slots.filter(slot => slot.merge == id))
 }
 
-pub spec fn Schedule.with_limits(self, limits: [LevelLimit]) -> Schedule {
+pub spec fn Schedule.with_limits(self, limits: [LevelLimits]) -> Schedule {
   Schedule { ..self, limits }
 }
 
 // Whether each limit is at least what it was, or else high enough for all the runs that it counts.
-pub spec fn Schedule.keeps_room_of(self, before: [LevelLimit]) -> Bool {
+pub spec fn Schedule.keeps_room_of(self, before: [LevelLimits]) -> Bool {
   before.size == @limits.size and every level, limit in @limits {
-    limit.in_force >= min(before[level].in_force, @levels[level].span(@slots).size())
-      and limit.loose_in_force >= min(before[level].loose_in_force, @count_loose(level))
+    limit.first.in_force >= min(before[level].first.in_force, @levels[level].span(@slots).size())
+      and limit.second.in_force >= min(before[level].second.in_force, @count_loose(level))
   }
 }
 
@@ -134,8 +122,7 @@ pub fn Schedule.new(take levels: List<Level>, limit: Limit, spare: Size) -> Sche
   proved require covers_every_size(levels)
   claim result.slots.is_empty() and result.spare == spare
 
-  first = LevelLimit { in_force: limit, goal: limit, loose_in_force: limit, loose_goal: limit }
-  limits = List.filled(levels.size, first)
+  limits = List.filled(levels.size, LevelLimits.new(limit, limit))
   last_turns = List.filled(levels.size, 0)
   Schedule { levels, limits, slots: [], spare, merges_started: 0, offers: Map(), last_turns }
 }
@@ -180,7 +167,8 @@ pub fn Schedule.restore(edit self, existing: [Run]) fails Refusal {
   }
 
   claim every level, limit in @limits {
-    limit.in_force <= max((old @limits)[level].in_force, @levels[level].span(@slots).size())
+    limit.first.in_force
+      <= max((old @limits)[level].first.in_force, @levels[level].span(@slots).size())
   }
 
   var ids = Set<Int>()
@@ -196,9 +184,8 @@ pub fn Schedule.restore(edit self, existing: [Run]) fails Refusal {
 
   @slots = existing.map(run => Slot { run })
   @limits = List.filled_by(@limits.size, level => {
-    limit = @limits[level]
-    in_force: Limit = max(limit.in_force, @levels[level].span(@slots).size())
-    LevelLimit { ..limit, in_force, loose_in_force: in_force }
+    MovingLimit { in_force, goal } = @limits[level].first
+    LevelLimits.new(max(in_force, @levels[level].span(@slots).size()), goal)
   })
 }
 
@@ -222,9 +209,9 @@ pub spec fn Schedule.free_runs_in(self, level: Size) -> Int {
 // Says whether a level has more runs than its limit, apart from those that are being merged.
 pub fn Schedule.is_over_limit(self, level: Size) -> Bool {
   require level < @levels.size
-  claim result == (@free_runs_in(level) > @limits[level].in_force)
+  claim result == (@free_runs_in(level) > @limits[level].first.in_force)
 
-  @count_free(level) > @limits[level].in_force
+  @count_free(level) > @limits[level].first.in_force
 }
 
 fn Schedule.count_free(self, level: Size) -> Size {
@@ -269,10 +256,10 @@ pub fn Schedule.count_loose(self, level: Size) -> Size {
 // Says whether a level is over its limit, and its loose runs are over theirs.
 pub fn Schedule.needs_merge(self, level: Size) -> Bool {
   require level < @levels.size
-  claim if @census_of(level).free_loose > @limits[level].in_force { result }
+  claim if @census_of(level).free_loose > @limits[level].first.in_force { result }
   claim if @census_of(level).stuck == 0 { result == @is_over_limit(level) }
 
-  @is_over_limit(level) and @census_of(level).free_loose > @limits[level].loose_in_force
+  @is_over_limit(level) and @census_of(level).free_loose > @limits[level].second.in_force
 }
 
 // Returns the runs that a level is due to merge, if there's room to merge any.
@@ -287,18 +274,23 @@ pub fn Schedule.due_in(self, level: Size) -> Span? {
 
   // Stuck runs don't bring on a merge of the others.
   spec counted = @census_of(level)
-  claim if result is not none { counted.free_loose > @limits[level].loose_in_force }
+  claim if result is not none { counted.free_loose > @limits[level].second.in_force }
 
   // A level that's over its limit, not counting its stuck runs, only goes without a merge if no two
   // of its runs can be merged.
   spec held = @levels[level].span(@slots)
   claim if result is none
-      and (counted.free_loose > @limits[level].in_force or @needs_merge(level)) {
+      and (counted.free_loose > @limits[level].first.in_force or @needs_merge(level)) {
     every at in held.start..held.end - 1 { not @can_merge(Span { start: at, end: at + 2 }) }
   }
 
   // A merge only leaves its level above its goal if it can't take the next older run as well.
-  spec goal = if counted.stuck == 0 { @limits[level].goal } else { @limits[level].loose_goal }
+  spec goal = if counted.stuck == 0 {
+    @limits[level].first.goal
+  } else {
+    @limits[level].second.goal
+  }
+
   claim if result is some(span) and span.start > held.start {
     counted.free_loose - span.size() + 1 <= goal
       or not @can_merge(Span { start: span.start - 1, end: span.end })
@@ -316,12 +308,12 @@ pub fn Schedule.due_in(self, level: Size) -> Span? {
   span = @levels[level].span(@slots)
   runs = @slots[span.start..span.end]
   room: Size = @spare - @reserved()
-  limit = @limits[level]
-  Census { stuck, free_loose } = @census_of(level)
-  chosen = try if stuck == 0 {
-    @levels[level].choose(runs, room, free_loose - limit.goal + 1)
+  tally = @census_of(level)
+  wanted = tally.free_loose - @limits[level].governing(tally).goal + 1
+  chosen = try if tally.stuck == 0 {
+    @levels[level].choose(runs, room, wanted)
   } else {
-    @levels[level].choose_among_stuck(runs, @spare, room, free_loose - limit.loose_goal + 1)
+    @levels[level].choose_among_stuck(runs, @spare, room, wanted)
   }
 
   Span { start: span.start + chosen.start, end: span.start + chosen.end }
@@ -645,38 +637,30 @@ pub fn Schedule.move_limits(edit self, targets: [Limit]) {
 
   // A limit reaches its target, or else stops on the way there, where its level has no room left.
   claim every level, target in targets {
-    @limits[level].in_force == target
+    @limits[level].first.in_force == target
       or target
-        < @limits[level].in_force
-        <= min((old @limits)[level].in_force, @levels[level].span(@slots).size())
+        < @limits[level].first.in_force
+        <= min((old @limits)[level].first.in_force, @levels[level].span(@slots).size())
   }
 
   // So does the limit on its loose runs, however many others are stuck.
   claim every level, target in targets {
-    @limits[level].loose_in_force == target
-      or target < @limits[level].loose_in_force <= @count_loose(level)
+    @limits[level].second.in_force == target
+      or target < @limits[level].second.in_force <= @count_loose(level)
   }
 
   // The target becomes the goal, except where that would change a merge that's already due.
   claim every level, target in targets {
-    (@limits[level].goal == target or (old self).is_over_limit(level))
-      and (@limits[level].loose_goal == target or (old self).needs_merge(level))
+    (@limits[level].first.goal == target or (old self).is_over_limit(level))
+      and (@limits[level].second.goal == target or (old self).needs_merge(level))
   }
 
   @limits = List.filled_by(@limits.size, level => {
-    limit = @limits[level]
-    target = targets.get(level) else return limit
-    LevelLimit {
-      in_force: toward(target, limit.in_force, @levels[level].span(@slots).size()),
-      goal: if @is_over_limit(level) { limit.goal } else { target },
-      loose_in_force: toward(target, limit.loose_in_force, @count_loose(level)),
-      loose_goal: if @needs_merge(level) { limit.loose_goal } else { target },
+    target = targets.get(level) else return @limits[level]
+    LevelLimits { first, second } = @limits[level]
+    LevelLimits {
+      first: first.toward(target, @levels[level].span(@slots).size(), @is_over_limit(level)),
+      second: second.toward(target, @count_loose(level), @needs_merge(level)),
     }
   })
-}
-
-// A limit can rise at once, but it only falls as merges leave the level with fewer runs. Those that
-// are being merged count too, since they come back if their merge is canceled.
-fn toward(target: Limit, limit: Limit, runs_held: Size) -> Limit {
-  max(target, min(limit, runs_held))
 }

@@ -118,7 +118,8 @@ test "a refusal says what was wrong" {
 test "lowering every limit to 1 makes no merge due" {
   var schedule = holding([100, 100, 100, 10, 10], 8)
   schedule.move_limits([1, 1])
-  expect schedule.limits[..3].map(limit => limit.in_force) == [2, 3, 8] and schedule.start() is none
+  expect schedule.limits[..3].map(limit => limit.first.in_force) == [2, 3, 8]
+    and schedule.start() is none
 }
 
 test "a lower limit is reached through the merge that the next run brings on" {
@@ -129,7 +130,8 @@ test "a lower limit is reached through the merge that the next run brings on" {
   expect merge.ids() == [2, 3, 4]
   schedule.finish(merge.id, Run { id: 9, bytes: 30 })
   schedule.move_limits([1, 1])
-  expect schedule.limits[..2].map(limit => limit.in_force) == [1, 2] and schedule.start() is none
+  expect schedule.limits[..2].map(limit => limit.first.in_force) == [1, 2]
+    and schedule.start() is none
 }
 
 test "a lower target leaves a merge that's due as it is, and makes the next one go all the way" {

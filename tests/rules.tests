@@ -42,8 +42,8 @@ type Store {
   tuner: Tuner,
   policy: Policy,
   bounds: List<Bounds>,
-  // The same for the limit on the runs that aren't stuck, which can fall further.
-  loose_bounds: List<Bounds>,
+  // The same for the second limit, which doesn't count stuck runs, and so can fall further.
+  second_bounds: List<Bounds>,
   // The levels, from the one that has gone longest without starting an ordinary merge.
   line: List<Int> = [0, 1, 2],
   // For each level, the others that were merged while it could have been, since its own last merge.
@@ -74,7 +74,7 @@ fn Store.new(policy: Policy) -> Store {
     tuner: Tuner.new(options(policy, 30)),
     policy,
     bounds: List.filled(level_count, exactly(policy.highest)),
-    loose_bounds: List.filled(level_count, exactly(policy.highest)),
+    second_bounds: List.filled(level_count, exactly(policy.highest)),
   }
 }
 
@@ -199,7 +199,7 @@ fn Store.expect_nothing_to_merge(self) {
 fn Store.allow_retuning(edit self) {
   for level in 0..=@level_of(0) {
     @bounds[level] = @bounds[level].retuned(@policy, @held(level).size)
-    @loose_bounds[level] = @loose_bounds[level].retuned(@policy, @loose(level).size)
+    @second_bounds[level] = @second_bounds[level].retuned(@policy, @loose(level).size)
   }
 }
 
@@ -220,7 +220,7 @@ fn Store.check_next_merge(edit self) {
     start = @position(merge)
     expect @level_of(start) == merge.level and @level_of(start + merge.runs.size - 1) == merge.level
     expect @free(merge.level).size > @bounds[merge.level].least
-    expect @count_free_loose(merge.level) > @loose_bounds[merge.level].least
+    expect @count_free_loose(merge.level) > @second_bounds[merge.level].least
   }
 
   for passed_over in @line {
@@ -228,7 +228,7 @@ fn Store.check_next_merge(edit self) {
     if not @has_room_to_merge(passed_over) { continue }
     free = @free(passed_over).size
     loose = @count_free_loose(passed_over)
-    expect free <= @bounds[passed_over].most or loose <= @loose_bounds[passed_over].most
+    expect free <= @bounds[passed_over].most or loose <= @second_bounds[passed_over].most
 
     // Whichever of the two limits held the merge back, the reported one is at least this.
     edit bounds = @bounds[passed_over]
@@ -374,7 +374,7 @@ fn Store.apply(edit self, step: Step) {
       @tuner = Tuner.open(options(@policy, @spare), @tables.map(table => table.run()))
       @bounds =
         List.filled_by(level_count, level => exactly(max(@policy.highest, @held(level).size)))
-      @loose_bounds = @bounds
+      @second_bounds = @bounds
       @allow_retuning()
       expect @tuner.start_merge() is none
     }

@@ -61,7 +61,7 @@ test "the tuned forecast includes the stuck runs" {
   expect (tuned.lookup, tuned.scan) == (50.0 + 2.0 * tuned.runs, 100.0 + 50.0 * tuned.runs)
 }
 
-test "the cost of a write now follows the loose runs' limit, when stuck runs hold the other up" {
+test "the cost of a write now follows the second limit, when stuck runs hold the first up" {
   var tuner = opened(List.filled(7, Size(7000)), with_spare(7000))
   work(edit tuner, writing, 6)
   work(edit tuner, scanning, 1)
