@@ -9,18 +9,18 @@ pub module
 must only panic explicitly
 
 import ./catch_up { Earned, Terms }
+import ./ledger { Ledger, has_repeated_id, space_needed }
 import ./levels { divides_by, ladder }
 import ./model { Model }
 import ./planner { Choices, Plan }
 import ./runs { Slot, Span, largest_size }
-import ./schedule { Schedule, has_repeated_id, space_needed }
+import ./schedule { Schedule }
 import ./tolls { Tolls, to_attos, to_micros }
 import ./workload
 
 pub type Run = runs.Run
 pub type MergeId = runs.MergeId
-pub type Merge = schedule.Merge
-pub type Refusal = schedule.Refusal
+pub type Refusal = ledger.Refusal
 pub type Operations = model.Operations
 pub type Costs = model.Costs
 pub type Mix = workload.Mix
@@ -43,6 +43,10 @@ pub data Options {
   highest_limit: AllowedLimit = 8,
   half_life: HalfLife = 1_000_000,
 } where lowest_limit <= highest_limit
+
+// A merge to perform. Its runs are adjacent in age, and are listed oldest first. Its level is that
+// of the oldest.
+pub data Merge { id: MergeId, level: Size, runs: List<Run> }
 
 pub data Forecast {
   // The measured mix that the limits are picked for.
@@ -75,27 +79,27 @@ pub data CatchUp {
   price: F64,
 }
 
-pub type Tuner { options: Options, schedule: Schedule, model: Model, tolls: Tolls }
+pub type Tuner { options: Options, ledger: Ledger, schedule: Schedule, model: Model, tolls: Tolls }
   // Levels are divided by the sizes that the options give.
   claim divides_by(@schedule.levels, @options.flush_bytes, @options.fanout)
 
   // A merge keeps its runs until it's finished or canceled. Only resize_run changes their sizes.
   claim every pub method except [finish_merge, cancel_merge, resize_run] {
-    every slot in old @schedule.slots { slot.merge is none or @schedule.slots.has(slot) }
+    every slot in old @ledger.slots { slot.merge is none or @ledger.slots.has(slot) }
   }
 
-  // A merge keeps its offer too, and the schedule holds its runs to that.
+  // A merge keeps its offer too, and the ledger holds its runs to that.
   claim every pub method except [start_catch_up, finish_merge, cancel_merge] {
-    identical(@schedule.offers, old @schedule.offers)
+    identical(@ledger.offers, old @ledger.offers)
   }
 
   // Only these two take runs for a merge, and they never give out the same id twice. That
   // resize_run moves no run into or out of a merge is among its own claims.
   claim every pub method except [start_merge, start_catch_up, resize_run] {
-    every slot in @schedule.slots { slot.merge is none or (old @schedule.slots).has(slot) }
+    every slot in @ledger.slots { slot.merge is none or (old @ledger.slots).has(slot) }
   }
 
-  claim every method { @schedule.merges_started >= old @schedule.merges_started }
+  claim every method { @ledger.merges_started >= old @ledger.merges_started }
 
   // The order in which levels get their merges only changes when one of them does.
   claim every pub method except [start_merge] { @schedule.last_turns == old @schedule.last_turns }
@@ -115,16 +119,16 @@ pub type Tuner { options: Options, schedule: Schedule, model: Model, tolls: Toll
   // No call changes the number of runs and leaves a limit further from its target than it has to
   // be.
   claim every pub method {
-    @schedule.slots.size == old @schedule.slots.size or @is_retuned()
+    @ledger.slots.size == old @ledger.slots.size or @is_retuned()
   }
 
   // Even then, none falls below the number of runs in its level.
-  claim every method { @schedule.keeps_room_of(old @schedule.limits) }
+  claim every method { @schedule.keeps_room_of(@ledger, old @schedule.limits) }
 
   // Whatever merge is due after a call would also have been due if no limit had changed.
   claim every method {
-    if @schedule.due() is some(due) {
-      @schedule.with_limits(old @schedule.limits).due_in(due.level) == due.span
+    if @schedule.due(@ledger) is some(due) {
+      (old @schedule).due_in(@ledger, due.level) == due.span
     }
   }
 
@@ -135,7 +139,7 @@ pub type Tuner { options: Options, schedule: Schedule, model: Model, tolls: Toll
   claim every method except [finish_merge] { @model.agrees_on_merges(old @model) }
 
   // Each run has a toll, which only changes with reads. Only they add to what merges can spend.
-  claim @tolls.by_run().size == @schedule.slots.size
+  claim @tolls.by_run().size == @ledger.slots.size
   claim every method except [observe, add_run, finish_merge, remove_run] { @tolls == old @tolls }
   claim every method except [observe] { @tolls.lost == old @tolls.lost }
   claim every method { @tolls.spent() >= (old @tolls).spent() }
@@ -144,13 +148,7 @@ pub type Tuner { options: Options, schedule: Schedule, model: Model, tolls: Toll
 pub fn Tuner.new(options: Options) -> Tuner {
   claim result.runs().is_empty() and result.spare_bytes() == options.spare_bytes
 
-  all_levels = ladder(options.flush_bytes, options.fanout)
-  Tuner {
-    options,
-    schedule: Schedule.new(all_levels, options.highest_limit, options.spare_bytes),
-    model: Model.new(options.half_life),
-    tolls: Tolls.new(0),
-  }
+  Tuner.over(options, Ledger.new(options.spare_bytes))
 }
 
 // Makes a tuner for a store that already has these runs, oldest first. However many there are, and
@@ -161,7 +159,7 @@ pub fn Tuner.open(options: Options, existing: [Run]) -> Tuner fails Refusal {
     result.runs() == existing and result.spare_bytes() == options.spare_bytes
   }
 
-  claim if succeeds { result.schedule.due() is none }
+  claim if succeeds { result.schedule.due(result.ledger) is none }
   claim if succeeds {
     result.tolls.lost == 0 and result.tolls.by_run().all(toll => toll == 0)
   }
@@ -170,21 +168,26 @@ pub fn Tuner.open(options: Options, existing: [Run]) -> Tuner fails Refusal {
   claim if succeeds {
     every at, limit in result.schedule.limits {
       limit.first.in_force
-        <= max(options.highest_limit, result.schedule.levels[at].span(result.schedule.slots).size())
+        <= max(options.highest_limit, result.schedule.levels[at].span(result.ledger.slots).size())
     }
   }
 
-  var tuner = Tuner.new(options)
-  tuner.schedule.restore(existing)
-  tuner.tolls = Tolls.new(existing.size)
+  var tuner = Tuner.over(options, Ledger.open(existing, options.spare_bytes))
   tuner.retune()
   tuner
+}
+
+fn Tuner.over(options: Options, take ledger: Ledger) -> Tuner {
+  all_levels = ladder(options.flush_bytes, options.fanout)
+  schedule = Schedule.new(all_levels, options.highest_limit, ledger)
+  tolls = Tolls.new(ledger.slots.size)
+  Tuner { options, ledger, schedule, model: Model.new(options.half_life), tolls }
 }
 
 // Reports operations. This is cheap, and never makes an ordinary merge due. Read times are put down
 // to the runs that the store has now, so report them before each call that changes its runs.
 pub fn Tuner.observe(edit self, done: Operations) {
-  claim identical(@schedule, old @schedule)
+  claim identical(@ledger, old @ledger) and identical(@schedule, old @schedule)
 
   // Every toll rises by as much, which is what reads have lost to each run beyond the first.
   spec before = (old @tolls).by_run()
@@ -198,7 +201,7 @@ pub fn Tuner.observe(edit self, done: Operations) {
   claim if before.is_empty() { @tolls.lost == old @tolls.lost }
   claim if done.lookups + done.scans == 0 { @tolls == old @tolls }
 
-  @model.learn_operations(done, @schedule.slots.size)
+  @model.learn_operations(done, @ledger.slots.size)
   if done.lookups > 0 { @tolls.charge(done.lookups, @model.lookup_time_per_run()) }
   if done.scans > 0 { @tolls.charge(done.scans, @model.scan_time_per_run()) }
 }
@@ -211,7 +214,7 @@ pub fn Tuner.add_run(edit self, run: Run) fails Refusal {
     @is_retuned() and @tolls.by_run() == (old @tolls).by_run() + [0]
   }
 
-  @schedule.add(run)
+  @ledger.add(run)
   @tolls.add()
   @model.learn_flush(run.bytes)
   @retune()
@@ -222,22 +225,22 @@ pub fn Tuner.add_run(edit self, run: Run) fails Refusal {
 // If several levels have one, it's from the level whose last ordinary merge started longest ago.
 pub fn Tuner.start_merge(edit self) -> Merge? {
   claim @runs() == (old self).runs()
-  claim (result is none) == ((old @schedule).due() is none)
+  claim (result is none) == ((old @schedule).due(old @ledger) is none)
 
   claim if result is none { identical(self, old self) }
   claim if result is some(merge) {
-    old @schedule.merges_started <= Int(merge.id) < @schedule.merges_started
+    old @ledger.merges_started <= Int(merge.id) < @ledger.merges_started
   }
 
   // The runs are adjacent in age.
-  claim if result is some(merge) and (old @schedule).due() is some(due) {
+  claim if result is some(merge) and (old @schedule).due(old @ledger) is some(due) {
     merge.runs.size >= 2 and merge.runs == @runs()[due.span.start..due.span.end]
   }
 
   // They were in no merge, and are now in this one.
   claim if result is some(merge) {
     every run in merge.runs {
-      (old @schedule.slots).has(Slot { run }) and @schedule.slots.has(Slot { run, merge: merge.id })
+      (old @ledger.slots).has(Slot { run }) and @ledger.slots.has(Slot { run, merge: merge.id })
     }
   }
 
@@ -250,8 +253,8 @@ pub fn Tuner.start_merge(edit self) -> Merge? {
   // other level gets ahead of it meanwhile.
   spec before = old @schedule
   claim every waiting in 0..before.levels.size {
-    if before.due() is some(due) and due.level != waiting {
-      (before.due_in(waiting) is none or before.goes_before(due.level, waiting))
+    if before.due(old @ledger) is some(due) and due.level != waiting {
+      (before.due_in(old @ledger, waiting) is none or before.goes_before(due.level, waiting))
         and every other in 0..before.levels.size {
           @schedule.goes_before(other, waiting)
             == (before.goes_before(other, waiting) and other != due.level)
@@ -259,7 +262,8 @@ pub fn Tuner.start_merge(edit self) -> Merge? {
     }
   }
 
-  @schedule.start()
+  due = try @schedule.take_turn(@ledger)
+  @start(due.span, none)
 }
 
 // Offers idle time for a merge that reads at most this many bytes. Of those that reads have earned,
@@ -271,7 +275,7 @@ pub fn Tuner.start_catch_up(edit self, offer: Size) -> Merge? {
   claim (result is none) == (earned is none)
   claim if result is none { identical(self, old self) }
   claim if result is some(merge) {
-    Int(merge.id) == old @schedule.merges_started and @schedule.merges_started == Int(merge.id) + 1
+    Int(merge.id) == old @ledger.merges_started and @ledger.merges_started == Int(merge.id) + 1
   }
 
   // The runs are adjacent in age, and are those that were chosen.
@@ -282,7 +286,7 @@ pub fn Tuner.start_catch_up(edit self, offer: Size) -> Merge? {
   // They were in no merge, and are now in this one.
   claim if result is some(merge) {
     every run in merge.runs {
-      (old @schedule.slots).has(Slot { run }) and @schedule.slots.has(Slot { run, merge: merge.id })
+      (old @ledger.slots).has(Slot { run }) and @ledger.slots.has(Slot { run, merge: merge.id })
     }
   }
 
@@ -294,7 +298,7 @@ pub fn Tuner.start_catch_up(edit self, offer: Size) -> Merge? {
 
   // Its runs are held to the offer from now on.
   claim if result is some(merge) {
-    @schedule.offers.get(merge.id) == offer and @schedule.keeps_offers_of(old @schedule, merge.id)
+    @ledger.offers.get(merge.id) == offer and @ledger.keeps_offers_of(old @ledger, merge.id)
   }
 
   // Whichever merge is chosen, reads have lost its price, in tolls that no finished merge spent.
@@ -307,10 +311,10 @@ pub fn Tuner.start_catch_up(edit self, offer: Size) -> Merge? {
 
   // The saving is a part of the tolls beyond the first run's, and the price is within the saving.
   spec held = @tolls.by_run()
-  spec inputs = @schedule.slots[chosen.span.start..chosen.span.end]
+  spec inputs = @ledger.slots[chosen.span.start..chosen.span.end]
   prove chosen.saving <= held[1..].sum()
   prove chosen.price == to_attos(@model.time_to_merge_a_byte()) * inputs.sum(slot => slot.run.bytes)
-  @schedule.start_span(chosen.span, offer)
+  @start(chosen.span, offer)
 }
 
 // Describes the merge that start_catch_up would return.
@@ -324,7 +328,7 @@ pub fn Tuner.preview_catch_up(self, offer: Size) -> CatchUp? {
 
   Earned { span, saving, price } = try @catch_up_for(offer)
   CatchUp {
-    runs: @schedule.slots[span.start..span.end].map(slot => slot.run),
+    runs: @ledger.slots[span.start..span.end].map(slot => slot.run),
     saving: to_micros(saving),
     price: to_micros(price),
   }
@@ -335,17 +339,17 @@ pub fn Tuner.preview_catch_up(self, offer: Size) -> CatchUp? {
 pub fn Tuner.finish_merge(edit self, id: MergeId, output: Run?, time: Elapsed? = none)
     fails Refusal {
   claim succeeds
-    == ((old @schedule.slots).any(slot => slot.merge == id)
-      and (old @schedule.slots).all(slot => slot.merge == id or slot.run.id != output?.id))
+    == ((old @ledger.slots).any(slot => slot.merge == id)
+      and (old @ledger.slots).all(slot => slot.merge == id or slot.run.id != output?.id))
 
   claim if fails { identical(self, old self) }
   claim if succeeds {
-    @schedule.slots.all(slot => slot.merge != id) and @is_retuned()
+    @ledger.slots.all(slot => slot.merge != id) and @is_retuned()
   }
 
-  claim keeps_other_merges(old @schedule.slots, @schedule.slots, id)
-  claim @schedule.keeps_offers_of(old @schedule, id)
-  claim if succeeds and (old @schedule).span_of(id) is some(span) {
+  claim keeps_other_merges(old @ledger.slots, @ledger.slots, id)
+  claim @ledger.keeps_offers_of(old @ledger, id)
+  claim if succeeds and (old @ledger).span_of(id) is some(span) {
     @runs()
       == (old self).runs()[..span.start]
         + (if output is some(run) { [run] } else { [] })
@@ -354,15 +358,15 @@ pub fn Tuner.finish_merge(edit self, id: MergeId, output: Run?, time: Elapsed? =
 
   // The output's toll starts at zero, and the tolls that made up the merge's saving are spent.
   spec before = (old @tolls).by_run()
-  claim if succeeds and (old @schedule).span_of(id) is some(span) {
+  claim if succeeds and (old @ledger).span_of(id) is some(span) {
     @tolls.by_run()
         == before[..span.start] + (if output is none { [] } else { [0] }) + before[span.end..]
       and @tolls.spent() >= (old @tolls).spent() + before[span.start + 1..span.end].sum()
   }
 
-  span = @schedule.span_of(id) else fail :unknown_merge(id)
-  inputs = copy @schedule.slots[span.start..span.end]
-  @schedule.finish(id, output)
+  span = @ledger.span_of(id) else fail :unknown_merge(id)
+  inputs = copy @ledger.slots[span.start..span.end]
+  @ledger.finish(id, output)
   @tolls.replace(span, has_output: output is not none)
 
   // The inputs' own sizes give the level, since a larger run may have arrived during the merge.
@@ -372,21 +376,21 @@ pub fn Tuner.finish_merge(edit self, id: MergeId, output: Run?, time: Elapsed? =
 
 // Reports that a merge was given up, and that its partial output has been deleted.
 pub fn Tuner.cancel_merge(edit self, id: MergeId) fails Refusal {
-  claim succeeds == (old @schedule.slots).any(slot => slot.merge == id)
-  claim if succeeds { @schedule.slots.all(slot => slot.merge != id) }
+  claim succeeds == (old @ledger.slots).any(slot => slot.merge == id)
+  claim if succeeds { @ledger.slots.all(slot => slot.merge != id) }
   claim @runs() == (old self).runs()
   claim if fails { identical(self, old self) }
-  claim keeps_other_merges(old @schedule.slots, @schedule.slots, id)
-  claim @schedule.keeps_offers_of(old @schedule, id)
+  claim keeps_other_merges(old @ledger.slots, @ledger.slots, id)
+  claim @ledger.keeps_offers_of(old @ledger, id)
 
-  @schedule.cancel(id)
+  @ledger.cancel(id)
 }
 
 // Reports that a run was dropped without a merge, as when all of its data has expired. Smaller
 // runs that were in its level only for being older move down, and can put a level over its limit.
 // Limits then move toward their targets, which brings no merge due by itself.
 pub fn Tuner.remove_run(edit self, id: Int) fails Refusal {
-  claim succeeds == (old @schedule.slots).any(slot => slot.run.id == id and slot.merge is none)
+  claim succeeds == (old @ledger.slots).any(slot => slot.run.id == id and slot.merge is none)
   claim if fails { identical(self, old self) }
   claim every at, run in (old self).runs() {
     if succeeds and run.id == id {
@@ -395,7 +399,7 @@ pub fn Tuner.remove_run(edit self, id: Int) fails Refusal {
     }
   }
 
-  at = @schedule.remove(id)
+  at = @ledger.remove(id)
   @tolls.replace(Span { start: at, end: at + 1 }, has_output: false)
   @retune()
 }
@@ -404,9 +408,9 @@ pub fn Tuner.remove_run(edit self, id: Int) fails Refusal {
 // can put a level over its limit. If it's being merged, it's refused a size that wouldn't fit in
 // the spare space, or in a catch-up merge's offer. Once that merge is canceled, any size will do.
 pub fn Tuner.resize_run(edit self, id: Int, bytes: Size) fails Refusal {
-  spec before = old @schedule.slots
+  spec before = old @ledger.slots
   claim succeeds == any slot in before {
-    slot.run.id == id and (old @schedule).has_room_for(slot, bytes - slot.run.bytes)
+    slot.run.id == id and (old @ledger).has_room_for(slot, bytes - slot.run.bytes)
   }
 
   // A run is never refused a size for being smaller, or while it's in no merge.
@@ -417,13 +421,13 @@ pub fn Tuner.resize_run(edit self, id: Int, bytes: Size) fails Refusal {
   claim if fails or (old self).runs().has(Run { id, bytes }) { identical(self, old self) }
 
   // Every run keeps its id, its place and its merge, and every other run keeps its size.
-  claim @schedule.slots.size == before.size
+  claim @ledger.slots.size == before.size
   claim every at, slot in before {
-    @schedule.slots[at].merge == slot.merge
+    @ledger.slots[at].merge == slot.merge
       and @runs()[at] == if succeeds and slot.run.id == id { Run { id, bytes } } else { slot.run }
   }
 
-  @schedule.resize(id, bytes)
+  @ledger.resize(id, bytes)
 }
 
 // Changes the space that merges may use. If those in progress need more, cancel some first.
@@ -432,7 +436,7 @@ pub fn Tuner.set_spare_bytes(edit self, bytes: Size) fails Refusal {
   claim if fails { identical(self, old self) } else { @spare_bytes() == bytes }
   claim @runs() == (old self).runs()
 
-  @schedule.set_spare(bytes)
+  @ledger.set_spare(bytes)
 }
 
 // Predicts what reads and writes cost.
@@ -441,7 +445,7 @@ pub fn Tuner.forecast(self) -> Forecast {
   tuned = @plan(choices)
   var stuck_runs = 0.0
   for at in 0..choices.size {
-    counted = @schedule.census_of(at)
+    counted = @schedule.census_of(@ledger, at)
     stuck_runs += F64(counted.stuck)
     limit = @schedule.limits[at].governing(counted).in_force
     choices[at] = Choices { ..choices[at], lowest: limit, highest: limit }
@@ -449,60 +453,72 @@ pub fn Tuner.forecast(self) -> Forecast {
 
   Forecast {
     mix: @model.measured_mix(),
-    now: @model.costs(@plan(choices).rewrites, F64(@schedule.slots.size)),
+    now: @model.costs(@plan(choices).rewrites, F64(@ledger.slots.size)),
     tuned: @model.costs(tuned.rewrites, tuned.runs + stuck_runs),
   }
 }
 
 // Describes each level, from level 0 up to that of the oldest run.
 pub fn Tuner.levels(self) -> List<LevelStatus> {
-  claim result.size == @schedule.top_level_of(@schedule.slots) + 1
+  claim result.size == @schedule.top_level_of(@ledger.slots) + 1
   claim every at, status in result {
     status.limit == @schedule.limits[at].first.in_force
-      and status.runs == @schedule.levels[at].span(@schedule.slots).size()
-      and status.is_blocked == @schedule.is_blocked(at)
+      and status.runs == @schedule.levels[at].span(@ledger.slots).size()
+      and status.is_blocked == @schedule.is_blocked(@ledger, at)
       and @options.lowest_limit <= status.target <= @options.highest_limit
   }
 
   targets = @plan(@choices()).targets
   List.filled_by(targets.size, at => LevelStatus {
-    runs: @schedule.levels[at].span(@schedule.slots).size(),
+    runs: @schedule.levels[at].span(@ledger.slots).size(),
     limit: @schedule.limits[at].first.in_force,
     target: targets[at],
-    is_blocked: @schedule.is_blocked(at),
+    is_blocked: @schedule.is_blocked(@ledger, at),
   })
 }
 
 // Returns the store's runs, oldest first, including those that are being merged.
-pub fn Tuner.runs(self) -> List<Run> { @schedule.slots.map(slot => slot.run) }
+pub fn Tuner.runs(self) -> List<Run> { @ledger.slots.map(slot => slot.run) }
 
-pub fn Tuner.spare_bytes(self) -> Size { @schedule.spare }
+pub fn Tuner.spare_bytes(self) -> Size { @ledger.spare }
 
 // Returns the space that the merges in progress need.
 pub fn Tuner.reserved_bytes(self) -> Size {
-  claim result == space_needed(@schedule.slots) and result <= @spare_bytes()
+  claim result == space_needed(@ledger.slots) and result <= @spare_bytes()
 
-  @schedule.reserved()
+  @ledger.reserved()
+}
+
+fn Tuner.start(edit self, span: Span, offer: Size?) -> Merge {
+  proved require @ledger.can_merge(span)
+  proved require if offer is some(most) {
+    @ledger.slots[span.start..span.end].sum(slot => slot.run.bytes) <= most
+  }
+
+  // The oldest run is in the level of the largest among itself and the newer ones.
+  level = @schedule.top_level_of(@ledger.slots[span.start..])
+  runs = @ledger.slots[span.start..span.end].map(slot => slot.run)
+  Merge { id: @ledger.start(span, offer), level, runs }
 }
 
 // An ordinary merge goes first, so that a catch-up merge can't take its runs or its space.
 fn Tuner.catch_up_for(self, offer: Size) -> Earned? {
-  claim if @schedule.due() is none {
+  claim if @schedule.due(@ledger) is none {
     Terms {
-      slots: @schedule.slots,
+      slots: @ledger.slots,
       tolls: @tolls.by_run(),
       per_byte: to_attos(@model.time_to_merge_a_byte()),
-      room: min(offer, @schedule.spare - space_needed(@schedule.slots)),
+      room: min(offer, @ledger.spare - space_needed(@ledger.slots)),
     }.is_best(result)
   } else {
     result is none
   }
 
-  claim if result is some(earned) { @schedule.can_merge(earned.span) }
+  claim if result is some(earned) { @ledger.can_merge(earned.span) }
 
-  if @schedule.due() is not none { return none }
+  if @schedule.due(@ledger) is not none { return none }
   terms = Terms {
-    slots: @schedule.slots,
+    slots: @ledger.slots,
     tolls: @tolls.by_run(),
     per_byte: to_attos(@model.time_to_merge_a_byte()),
     room: min(offer, @spare_bytes() - @reserved_bytes()),
@@ -513,21 +529,24 @@ fn Tuner.catch_up_for(self, offer: Size) -> Earned? {
 
 // This is the only place where limits change.
 fn Tuner.retune(edit self) {
-  claim @schedule.slots == old @schedule.slots and @schedule.spare == old @schedule.spare
-  claim if @schedule.due() is some(due) { (old @schedule).due_in(due.level) == due.span }
+  claim identical(@ledger, old @ledger)
+  claim if @schedule.due(@ledger) is some(due) {
+    (old @schedule).due_in(@ledger, due.level) == due.span
+  }
+
   claim @is_retuned()
   claim every at, limit in @schedule.limits {
     limit.first.in_force <= max(@options.highest_limit, (old @schedule.limits)[at].first.in_force)
   }
 
-  @schedule.move_limits(@plan(@choices()).targets)
+  @schedule.move_limits(@ledger, @plan(@choices()).targets)
 }
 
 // Returns what the planner needs to know of each level, from 0 up to that of the oldest run.
 fn Tuner.choices(self) -> List<Choices> {
   claim result.size <= @schedule.levels.size
 
-  List.filled_by(@schedule.top_level_of(@schedule.slots) + 1, at => {
+  List.filled_by(@schedule.top_level_of(@ledger.slots) + 1, at => {
     Choices {
       level: @schedule.levels[at],
       fanout: @options.fanout,
@@ -550,7 +569,7 @@ spec fn Tuner.is_retuned(self) -> Bool {
   every at, status in @levels() {
     second = @schedule.limits[at].second.in_force
     (status.limit == status.target or status.target < status.limit <= status.runs)
-      and (second == status.target or status.target < second <= @schedule.count_loose(at))
+      and (second == status.target or status.target < second <= @schedule.count_loose(@ledger, at))
   }
 }
 

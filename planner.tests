@@ -1,5 +1,5 @@
 import ./levels { ladder }
-import ./schedule { Schedule }
+import ./schedule { Store }
 
 const only_writes = Prices { per_rewrite: 1.0, per_run: 0.0 }
 const only_reads = Prices { per_rewrite: 0.0, per_run: 1.0 }
@@ -105,16 +105,17 @@ table Keys | crowding: F64 {
 
 // Works out what a limit really leads to, by putting every flush through a Schedule.
 fn scheduled(choices: Choices, limit: Limit) -> Plan {
-  var schedule = Schedule.new(ladder(choices.level.ceiling / 8, 8), limit, largest_size)
+  var store = Store.new(ladder(choices.level.ceiling / 8, 8), limit, largest_size)
   var flushes = 0, rewritten = 0, runs = 0
-  while schedule.top_level_of(schedule.slots) == 0 and flushes < 8 * choices.level.ceiling / 1000 {
-    runs += schedule.slots.size
-    schedule.add(Run { id: flushes, bytes: 1000 })
+  while store.schedule.top_level_of(store.ledger.slots) == 0
+      and flushes < 8 * choices.level.ceiling / 1000 {
+    runs += store.ledger.slots.size
+    store.ledger.add(Run { id: flushes, bytes: 1000 })
     flushes += 1
-    while schedule.start() is some(merge) {
+    while store.start() is some(merge) {
       rewritten += merge.runs.sum(run => run.bytes)
       bytes = merged_size(merge.runs.map(run => Slot { run }), choices.overlap)
-      schedule.finish(merge.id, Run { id: merge.runs[0].id, bytes })
+      store.ledger.finish(merge.id, Run { id: merge.runs[0].id, bytes })
     }
   }
 
