@@ -10,6 +10,7 @@ must only panic explicitly
 
 import ./catch_up { Earned, Terms }
 import ./ledger { Ledger, has_repeated_id, space_needed }
+import ./level_view { LevelView }
 import ./levels { divides_by, ladder }
 import ./model { Model }
 import ./planner { Choices, Plan }
@@ -128,7 +129,7 @@ pub type Tuner { options: Options, ledger: Ledger, schedule: Schedule, model: Mo
   // Whatever merge is due after a call would also have been due if no limit had changed.
   claim every method {
     if @schedule.due(@ledger) is some(due) {
-      (old @schedule).due_in(@ledger, due.level) == due.span
+      (old @schedule).view(@ledger, due.level).due() == due.span
     }
   }
 
@@ -167,8 +168,7 @@ pub fn Tuner.open(options: Options, existing: [Run]) -> Tuner fails Refusal {
   // No limit is raised further than its own level's runs need, even in a level that's not in use.
   claim if succeeds {
     every at, limit in result.schedule.limits {
-      limit.first.in_force
-        <= max(options.highest_limit, result.schedule.levels[at].span(result.ledger.slots).size())
+      limit.first.in_force <= max(options.highest_limit, result.view(at).count_runs())
     }
   }
 
@@ -254,7 +254,7 @@ pub fn Tuner.start_merge(edit self) -> Merge? {
   spec before = old @schedule
   claim every waiting in 0..before.levels.size {
     if before.due(old @ledger) is some(due) and due.level != waiting {
-      (before.due_in(old @ledger, waiting) is none or before.goes_before(due.level, waiting))
+      (before.view(old @ledger, waiting).due() is none or before.goes_before(due.level, waiting))
         and every other in 0..before.levels.size {
           @schedule.goes_before(other, waiting)
             == (before.goes_before(other, waiting) and other != due.level)
@@ -445,7 +445,7 @@ pub fn Tuner.forecast(self) -> Forecast {
   tuned = @plan(choices)
   var stuck_runs = 0.0
   for at in 0..choices.size {
-    counted = @schedule.census_of(@ledger, at)
+    counted = @view(at).census()
     stuck_runs += F64(counted.stuck)
     limit = @schedule.limits[at].governing(counted).in_force
     choices[at] = Choices { ..choices[at], lowest: limit, highest: limit }
@@ -463,17 +463,17 @@ pub fn Tuner.levels(self) -> List<LevelStatus> {
   claim result.size == @schedule.top_level_of(@ledger.slots) + 1
   claim every at, status in result {
     status.limit == @schedule.limits[at].first.in_force
-      and status.runs == @schedule.levels[at].span(@ledger.slots).size()
-      and status.is_blocked == @schedule.is_blocked(@ledger, at)
+      and status.runs == @view(at).count_runs()
+      and status.is_blocked == @view(at).is_blocked()
       and @options.lowest_limit <= status.target <= @options.highest_limit
   }
 
   targets = @plan(@choices()).targets
   List.filled_by(targets.size, at => LevelStatus {
-    runs: @schedule.levels[at].span(@ledger.slots).size(),
+    runs: @view(at).count_runs(),
     limit: @schedule.limits[at].first.in_force,
     target: targets[at],
-    is_blocked: @schedule.is_blocked(@ledger, at),
+    is_blocked: @view(at).is_blocked(),
   })
 }
 
@@ -499,6 +499,12 @@ fn Tuner.start(edit self, span: Span, offer: Size?) -> Merge {
   level = @schedule.top_level_of(@ledger.slots[span.start..])
   runs = @ledger.slots[span.start..span.end].map(slot => slot.run)
   Merge { id: @ledger.start(span, offer), level, runs }
+}
+
+fn Tuner.view(self, level: Size) -> LevelView {
+  require level < @schedule.levels.size
+
+  @schedule.view(@ledger, level)
 }
 
 // An ordinary merge goes first, so that a catch-up merge can't take its runs or its space.
@@ -531,7 +537,7 @@ fn Tuner.catch_up_for(self, offer: Size) -> Earned? {
 fn Tuner.retune(edit self) {
   claim identical(@ledger, old @ledger)
   claim if @schedule.due(@ledger) is some(due) {
-    (old @schedule).due_in(@ledger, due.level) == due.span
+    (old @schedule).view(@ledger, due.level).due() == due.span
   }
 
   claim @is_retuned()
@@ -569,7 +575,7 @@ spec fn Tuner.is_retuned(self) -> Bool {
   every at, status in @levels() {
     second = @schedule.limits[at].second.in_force
     (status.limit == status.target or status.target < status.limit <= status.runs)
-      and (second == status.target or status.target < second <= @schedule.count_loose(@ledger, at))
+      and (second == status.target or status.target < second <= @view(at).count_loose())
   }
 }
 
