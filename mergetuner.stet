@@ -81,8 +81,27 @@ pub data CatchUp {
 }
 
 pub type Tuner { options: Options, ledger: Ledger, schedule: Schedule, model: Model, tolls: Tolls }
+  // Options and levels
+  //
   // Levels are divided by the sizes that the options give.
   claim divides_by(@schedule.levels, @options.flush_bytes, @options.fanout)
+
+  // Neither ever changes. Limits, turns and overlaps are kept by a level's number, which would
+  // otherwise come to mean runs of another size.
+  claim every method {
+    @schedule.levels == old @schedule.levels and @options == old @options
+  }
+
+  // Merges and space
+  //
+  // Only start_merge and start_catch_up take runs for a merge. That resize_run moves no run into or
+  // out of one is among its own claims.
+  claim every pub method except [start_merge, start_catch_up, resize_run] {
+    every slot in @ledger.slots { slot.merge is none or (old @ledger.slots).has(slot) }
+  }
+
+  // The count that numbers merges never goes back, so this tuner gives out no id twice.
+  claim every method { @ledger.merges_started >= old @ledger.merges_started }
 
   // A merge keeps its runs until it's finished or canceled. Only resize_run changes their sizes.
   claim every pub method except [finish_merge, cancel_merge, resize_run] {
@@ -94,54 +113,50 @@ pub type Tuner { options: Options, ledger: Ledger, schedule: Schedule, model: Mo
     identical(@ledger.offers, old @ledger.offers)
   }
 
-  // Only these two take runs for a merge, and they never give out the same id twice. That
-  // resize_run moves no run into or out of a merge is among its own claims.
-  claim every pub method except [start_merge, start_catch_up, resize_run] {
-    every slot in @ledger.slots { slot.merge is none or (old @ledger.slots).has(slot) }
-  }
-
-  claim every method { @ledger.merges_started >= old @ledger.merges_started }
-
-  // The order in which levels get their merges only changes when one of them does.
-  claim every pub method except [start_merge] { @schedule.last_turns == old @schedule.last_turns }
-
   // The spare space is always what the store last said that it was.
   claim every method except [set_spare_bytes] { @spare_bytes() == (old self).spare_bytes() }
 
+  // Limits and turns
+  //
   // Limits only change when a new run, a finished merge or a removal is reported.
   claim every pub method except [add_run, finish_merge, remove_run] {
     @schedule.limits == old @schedule.limits
   }
 
-  claim every method {
-    @schedule.levels == old @schedule.levels and @options == old @options
-  }
-
-  // No call changes the number of runs and leaves a limit further from its target than it has to
-  // be.
-  claim every pub method {
-    @ledger.slots.size == old @ledger.slots.size or @is_retuned()
-  }
-
   // Even then, none falls below the number of runs in its level.
   claim every method { @schedule.keeps_room_of(@ledger, old @schedule.limits) }
 
-  // Whatever merge is due after a call would also have been due if no limit had changed.
+  // So whatever merge is due after a call would also have been due if no limit had changed.
   claim every method {
     if @schedule.due(@ledger) is some(due) {
       (old @schedule).view(@ledger, due.level).due() == due.span
     }
   }
 
-  // What has been learned from one kind of report outlasts every other call.
+  // But a call that changes the number of runs leaves no limit further from its target than it has
+  // to be.
+  claim every pub method {
+    @ledger.slots.size == old @ledger.slots.size or @is_retuned()
+  }
+
+  // The order in which levels get their ordinary merges only changes when one of them does.
+  claim every pub method except [start_merge] { @schedule.last_turns == old @schedule.last_turns }
+
+  // What's been learned
+  //
+  // Only three calls teach the model, and what each has taught outlasts every other call.
   claim every method except [observe, add_run, finish_merge] { identical(@model, old @model) }
   claim every method except [observe] { @model.agrees_on_operations(old @model) }
   claim every method except [add_run] { @model.agrees_on_flushes(old @model) }
   claim every method except [finish_merge] { @model.agrees_on_merges(old @model) }
 
-  // Each run has a toll, which only changes with reads. Only they add to what merges can spend.
+  // Tolls
+  //
+  // Each run has a toll. Tolls only change with reads, or when a run comes or goes.
   claim @tolls.by_run().size == @ledger.slots.size
   claim every method except [observe, add_run, finish_merge, remove_run] { @tolls == old @tolls }
+
+  // Only reads add to what catch-up merges can spend, and what's been spent never comes back.
   claim every method except [observe] { @tolls.lost == old @tolls.lost }
   claim every method { @tolls.spent() >= (old @tolls).spent() }
 
@@ -533,7 +548,7 @@ fn Tuner.catch_up_for(self, offer: Size) -> Earned? {
   terms.best_earned()
 }
 
-// This is the only place where limits change.
+// Moves the limits toward their targets. Once a tuner has been made, nothing else changes one.
 fn Tuner.retune(edit self) {
   claim identical(@ledger, old @ledger)
   claim if @schedule.due(@ledger) is some(due) {
