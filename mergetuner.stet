@@ -239,30 +239,7 @@ pub fn Tuner.add_run(edit self, run: Run) fails Refusal {
 // progress from now until it's finished or canceled. Call this again to run several merges at once.
 // If several levels have one, it's from the level whose last ordinary merge started longest ago.
 pub fn Tuner.start_merge(edit self) -> Merge? {
-  claim @runs() == (old self).runs()
-  claim (result is none) == ((old @schedule).due(old @ledger) is none)
-
-  claim if result is none { identical(self, old self) }
-  claim if result is some(merge) {
-    old @ledger.merges_started <= Int(merge.id) < @ledger.merges_started
-  }
-
-  // The runs are adjacent in age.
-  claim if result is some(merge) and (old @schedule).due(old @ledger) is some(due) {
-    merge.runs.size >= 2 and merge.runs == @runs()[due.span.start..due.span.end]
-  }
-
-  // They were in no merge, and are now in this one.
-  claim if result is some(merge) {
-    every run in merge.runs {
-      (old @ledger.slots).has(Slot { run }) and @ledger.slots.has(Slot { run, merge: merge.id })
-    }
-  }
-
-  // All of their size is set aside.
-  claim if result is some(merge) {
-    @reserved_bytes() == (old self).reserved_bytes() + merge.runs.sum(run => run.bytes)
-  }
+  claim @has_started(old self, (old @schedule).due(old @ledger)?.span, result)
 
   // No level starves. It only waits for one that was ahead of it, which is then behind it, and no
   // other level gets ahead of it meanwhile.
@@ -285,35 +262,13 @@ pub fn Tuner.start_merge(edit self) -> Merge? {
 // it returns the one that gains the most, unless start_merge has one to start. It's in progress
 // from now until it's finished or canceled, like any other merge.
 pub fn Tuner.start_catch_up(edit self, offer: Size) -> Merge? {
-  spec earned = (old self).catch_up_for(offer)
-  claim @runs() == (old self).runs()
-  claim (result is none) == (earned is none)
-  claim if result is none { identical(self, old self) }
-  claim if result is some(merge) {
-    Int(merge.id) == old @ledger.merges_started and @ledger.merges_started == Int(merge.id) + 1
-  }
+  claim @has_started(old self, (old self).catch_up_for(offer)?.span, result)
 
-  // The runs are adjacent in age, and are those that were chosen.
-  claim if result is some(merge) and earned is some(Earned { span, .. }) {
-    merge.runs.size >= 2 and merge.runs == @runs()[span.start..span.end]
-  }
-
-  // They were in no merge, and are now in this one.
+  // It reads no more than was offered, and its runs are held to that from now on.
   claim if result is some(merge) {
-    every run in merge.runs {
-      (old @ledger.slots).has(Slot { run }) and @ledger.slots.has(Slot { run, merge: merge.id })
-    }
-  }
-
-  // It reads no more than was offered, and all of that is set aside.
-  claim if result is some(merge) {
-    bytes = merge.runs.sum(run => run.bytes)
-    bytes <= offer and @reserved_bytes() == (old self).reserved_bytes() + bytes
-  }
-
-  // Its runs are held to the offer from now on.
-  claim if result is some(merge) {
-    @ledger.offers.get(merge.id) == offer and @ledger.keeps_offers_of(old @ledger, merge.id)
+    merge.runs.sum(run => run.bytes) <= offer
+      and @ledger.offers.get(merge.id) == offer
+      and @ledger.keeps_offers_of(old @ledger, merge.id)
   }
 
   // Whichever merge is chosen, reads have lost its price, in tolls that no finished merge spent.
@@ -583,6 +538,29 @@ fn Tuner.plan(self, choices: [Choices]) -> Plan {
 
   flush_bytes = @model.typical_flush() else F64(@options.flush_bytes)
   planner.plan(choices, flush_bytes.round().to_int_clamped(0, largest_size), @model.prices())
+}
+
+// Whether a call started a merge of just the runs that were chosen, and returned it. If none were,
+// it has to have returned none and changed nothing.
+spec fn Tuner.has_started(self, before: Tuner, chosen: Span?, answer: Merge?) -> Bool {
+  span = chosen else return answer is none and identical(self, before)
+  merge = answer else return false
+  has_new_id =
+    Int(merge.id) == before.ledger.merges_started and @ledger.merges_started == Int(merge.id) + 1
+  takes_adjacent_runs = span.end <= @runs().size
+    and merge.runs.size >= 2
+    and merge.runs == @runs()[span.start..span.end]
+  holds_runs_that_were_free = every run in merge.runs {
+    before.ledger.slots.has(Slot { run }) and @ledger.slots.has(Slot { run, merge: merge.id })
+  }
+
+  sets_aside_their_size =
+    @reserved_bytes() == before.reserved_bytes() + merge.runs.sum(run => run.bytes)
+  @runs() == before.runs()
+    and has_new_id
+    and takes_adjacent_runs
+    and holds_runs_that_were_free
+    and sets_aside_their_size
 }
 
 // Whether each limit has reached its target, or has fallen as far as its level's runs let it.
