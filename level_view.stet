@@ -1,8 +1,9 @@
 // What one level's limits make of the runs that it has now: the merge that it's due, whether it's
 // blocked, and how far those limits can move.
 import ./ledger { Ledger, space_needed }
-import ./levels { Census, Level, census, has_free_pair, is_stuck }
+import ./levels { Census, Level, census, is_stuck }
 import ./limits { LevelLimits, Limit }
+import ./ordinary { choose, choose_among_stuck, has_free_pair }
 import ./runs { Slot, Span }
 
 // The span is where the level's runs are among the ledger's.
@@ -98,9 +99,9 @@ pub fn LevelView.due(self) -> Span? {
   tally = @census()
   wanted = tally.free_loose - @limits.governing(tally).goal + 1
   chosen = try if tally.stuck == 0 {
-    @level.choose(@slots(), room, wanted)
+    choose(@level, @slots(), room, wanted)
   } else {
-    @level.choose_among_stuck(@slots(), @ledger.spare, room, wanted)
+    choose_among_stuck(@level, @slots(), @ledger.spare, room, wanted)
   }
 
   Span { start: @span.start + chosen.start, end: @span.start + chosen.end }

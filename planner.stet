@@ -4,6 +4,7 @@
 // runs, so its predictions can't drift from what the schedule does.
 import ./levels { Fanout, Level }
 import ./limits { Limit }
+import ./ordinary { choose }
 import ./runs { Run, Slot, largest_size, total_bytes }
 
 // A replay stops once it has taken enough steps to fill the level, and to pass its limit, this many
@@ -143,7 +144,7 @@ fn Replay.add_run(edit self) {
   @runs_seen += F64(@slots.size)
   @arrivals += 1.0
   @slots.push(imagined(@arrival))
-  if @slots.size > @limit and @level.choose(@slots, largest_size) is some(span) {
+  if @slots.size > @limit and choose(@level, @slots, largest_size) is some(span) {
     inputs = @slots[span.start..span.end]
     @rewritten_singly += F64(total_bytes(inputs))
     output = imagined(merged_size(inputs, @overlap))
