@@ -4,28 +4,39 @@
 import ./levels { Level, census }
 import ./runs { Slot, Span, total_bytes }
 
+// Whether the runs from start up to but not including end are two or more free ones that fit.
+pub spec fn can_merge(slots: [Slot], start: Int, end: Int, room: Int) -> Bool {
+  0 <= start
+    and start + 2 <= end <= slots.size
+    and (every at in start..end { slots[at].merge is none })
+    and slots[start..end].sum(slot => slot.run.bytes) <= room
+}
+
+// Whether the chosen runs can be merged. There can only be none if no pair can.
+pub spec fn is_sound(chosen: Span?, slots: [Slot], room: Int) -> Bool {
+  if chosen is some(span) {
+    can_merge(slots, span.start, span.end, room)
+  } else {
+    every at in 1..slots.size { not can_merge(slots, at - 1, at + 1, room) }
+  }
+}
+
+// Whether a choice has as many runs as are wanted, or else can't take the next older one.
+pub spec fn takes_enough(chosen: Span?, slots: [Slot], room: Int, wanted: Int) -> Bool {
+  span = chosen else return true
+  span.size() >= wanted or not can_merge(slots, span.start - 1, span.end, room)
+}
+
 // Chooses what to merge in a level that has no stuck runs.
 //
 // It starts from the two newest runs that fit, and takes older ones until it has as many as are
 // wanted. After that, an older run is worth rewriting only if that at least doubles it, or if the
 // level has enough data to make a run for the next one.
 pub fn choose(level: Level, slots: [Slot], room: Size, wanted: Int = 2) -> Span? {
-  claim if result is some(span) {
-    span.start + 2 <= span.end <= slots.size
-      and (every at in span.start..span.end { slots[at].is_free() })
-      and slots[span.start..span.end].sum(slot => slot.run.bytes) <= room
-  }
+  claim is_sound(result, slots, room) and takes_enough(result, slots, room, wanted)
 
-  claim if result is some(span) and span.size() < wanted and span.start > 0 {
-    not slots[span.start - 1].is_free()
-      or slots[span.start - 1..span.end].sum(slot => slot.run.bytes) > room
-  }
-
-  claim if result is none {
-    every at in 1..slots.size { not pair_fits(slots, at, room) }
-  }
-
-  claim if slots.size >= 2 and pair_fits(slots, slots.size - 1, room) { result?.end == slots.size }
+  // If the two newest runs can be merged, it takes them.
+  claim if can_merge(slots, slots.size - 2, slots.size, room) { result?.end == slots.size }
 
   newest = try newest_pair(slots, room)
   is_full = total_bytes(slots.filter(slot => slot.is_free())) >= level.ceiling
@@ -56,24 +67,11 @@ pub fn choose_among_stuck(
   room: Size,
   wanted: Int,
 ) -> Span? {
-  claim if result is some(span) {
-    span.start + 2 <= span.end <= slots.size
-      and (every at in span.start..span.end { slots[at].is_free() })
-      and slots[span.start..span.end].sum(slot => slot.run.bytes) <= room
-  }
+  claim is_sound(result, slots, room) and takes_enough(result, slots, room, wanted)
 
-  claim if result is some(span) and span.size() < wanted and span.start > 0 {
-    not slots[span.start - 1].is_free()
-      or slots[span.start - 1..span.end].sum(slot => slot.run.bytes) > room
-  }
-
-  claim if result is some(span) and span.start > 0 and pair_fits(slots, span.start, room) {
-    2 * slots[span.start - 1].run.bytes > spare
-      or slots[span.start - 1..span.end].sum(slot => slot.run.bytes) <= room
-  }
-
-  claim if result is none {
-    every at in 1..slots.size { not pair_fits(slots, at, room) }
+  // It doesn't strand a small run that could have been merged with the oldest one that it takes.
+  claim if result is some(span) and can_merge(slots, span.start - 1, span.start + 1, room) {
+    2 * slots[span.start - 1].run.bytes > spare or can_merge(slots, span.start - 1, span.end, room)
   }
 
   span = try oldest_merge(slots, spare, room)
@@ -88,19 +86,12 @@ const few_runs_factor = 3
 
 // Returns the longest merge from the oldest run that can be merged, or else from the one after it.
 fn oldest_merge(slots: [Slot], spare: Size, room: Size) -> Span? {
-  claim if result is some(span) {
-    span.start + 2 <= span.end <= slots.size
-      and (every at in span.start..span.end { slots[at].is_free() })
-      and slots[span.start..span.end].sum(slot => slot.run.bytes) <= room
-  }
+  claim is_sound(result, slots, room)
 
-  claim if result is some(span) and span.start > 0 and pair_fits(slots, span.start, room) {
+  // It only leaves out a run that it could have started from if that one is large, and doesn't fit.
+  claim if result is some(span) and can_merge(slots, span.start - 1, span.start + 1, room) {
     2 * slots[span.start - 1].run.bytes > spare
-      and slots[span.start - 1..span.end].sum(slot => slot.run.bytes) > room
-  }
-
-  claim if result is none {
-    every at in 1..slots.size { not pair_fits(slots, at, room) }
+      and not can_merge(slots, span.start - 1, span.end, room)
   }
 
   oldest = try oldest_pair(slots, room)
@@ -162,7 +153,7 @@ fn oldest_pair(slots: [Slot], room: Size) -> Size? {
   none
 }
 
-// Whether two of these runs could be merged, given the room.
+// Whether two of these runs could be merged, if there were room.
 pub fn has_free_pair(slots: [Slot]) -> Bool {
   claim result == any at in 1..slots.size { slots[at - 1].is_free() and slots[at].is_free() }
 
@@ -175,6 +166,7 @@ pub fn has_free_pair(slots: [Slot]) -> Bool {
 
 fn pair_fits(slots: [Slot], at: Int, room: Size) -> Bool {
   require 1 <= at < slots.size
+  claim result == can_merge(slots, at - 1, at + 1, room)
 
   older = slots[at - 1]
   newer = slots[at]
