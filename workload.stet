@@ -19,6 +19,9 @@ pub fn Rate.add(edit self, amount: F64, units: F64, kept: F64) {
   @units = @units * kept + units
 }
 
+// How much the samples count for, in all.
+fn Rate.weight(self) -> F64 { @units }
+
 pub fn Rate.value(self) -> F64? {
   if @units > 0.0 { @amount / @units } else { none }
 }
@@ -64,26 +67,75 @@ pub fn ReadCost.with_runs(self, runs: F64) -> F64 { @fixed + @per_run * runs }
 // The reads that were timed while the store had one number of runs.
 data Stint { runs: Size, reads: F64, time: F64 }
 
-// About the last fifty changes in the number of runs decide the cost of a run.
-const kept_per_stint = 0.98
+// Measures the time that one run adds to a read. Each stint is compared with the one before it, and
+// the change in time is fitted to the change in runs by least squares. Only neighbors are compared,
+// so that reads that slow down for some other reason aren't blamed on the runs.
+type RunFit {
+  // The comparisons between stints that have both ended.
+  settled: Rate = Rate(),
+  // The comparison between these two is still open, since the current stint can gain more reads.
+  previous: Stint? = none,
+  current: Stint? = none,
+}
 
-// A stint counts before it ends if it gives the fit this many times the weight. Otherwise the noise
-// that's left in the fit is under five times what it would be.
+// About the last fifty comparisons decide the fit.
+const kept_per_comparison = 0.98
+
+fn RunFit.add(edit self, reads: Size, time: F64, runs: Size) {
+  if edit @current is some(stint) and stint.runs == runs {
+    stint.reads += F64(reads)
+    stint.time += time
+    return
+  }
+
+  @settled = @with_open_comparison()
+  @previous = @current
+  @current = Stint { runs, reads: F64(reads), time }
+}
+
+// Returns what would be settled if the current stint ended now.
+fn RunFit.with_open_comparison(self) -> Rate {
+  before = @previous else return @settled
+  after = @current else return @settled
+  more_runs = F64(after.runs - before.runs)
+  more_time = after.time / after.reads - before.time / before.reads
+
+  // A difference is only as certain as the side with fewer reads.
+  reads = before.reads * after.reads / (before.reads + after.reads)
+  var all = @settled
+  all.add(reads * more_runs * more_time, reads * more_runs * more_runs, kept_per_comparison)
+  all
+}
+
+// The open comparison usually waits until it's settled. A stint can last for as long as a store is
+// quiet, and any drift in its times, as when a cache warms, would be blamed on the last change in
+// the runs. But a store that's only read may never end its stint, and would be left with whatever a
+// few early reads had said. So the open comparison counts at once if it multiplies the fit's weight
+// by more than this.
+//
+// The number is a judgment. A fit's random error shrinks with the square root of its weight, so at
+// 20, waiting never leaves that error more than about 4.5 times what it could have been.
 const decisive_factor = 20.0
+
+// Returns none until reads have been timed at two numbers of runs.
+fn RunFit.time_per_run(self) -> F64? {
+  all = @with_open_comparison()
+  is_decisive = all.weight() > decisive_factor * @settled.weight()
+  if is_decisive { all.value() } else { @settled.value() }
+}
 
 // A run that was believed to be free would never earn a merge, and without one a store that's only
 // read has no new measurement to put that right.
 const least_share_of_guess = 0.01
 
-// Learns the cost of one kind of read.
+// Learns the cost of one kind of read. The fit gives the part for each run, and the fixed part is
+// what that leaves of the mean time.
 pub type ReadMeter {
   guess: ReadCost,
   half_life: HalfLife,
   mean_time: Rate = Rate(),
   mean_runs: Rate = Rate(),
-  per_run: Rate = Rate(),  // This is from the stints that have ended.
-  stint: Stint? = none,
-  previous: Stint? = none,
+  fit: RunFit = RunFit {},
 }
 
 pub fn ReadMeter.new(guess: ReadCost, half_life: HalfLife) -> ReadMeter {
@@ -95,37 +147,7 @@ pub fn ReadMeter.add(edit self, reads: Size, time: F64, runs: Size) {
   if reads == 0 { return }
   @mean_time.add_steady(time / F64(reads), reads, @half_life)
   @mean_runs.add_steady(F64(runs), reads, @half_life)
-  if edit @stint is some(stint) and stint.runs == runs {
-    stint.reads += F64(reads)
-    stint.time += time
-    return
-  }
-
-  @per_run = @fit_with_stint()
-  @previous = @stint
-  @stint = Stint { runs, reads: F64(reads), time }
-}
-
-// Fits the change in time to the change in runs, by least squares. Only neighboring stints are
-// compared, so that reads that slow down for some other reason aren't blamed on the runs.
-fn ReadMeter.fit_with_stint(self) -> Rate {
-  before = @previous else return @per_run
-  after = @stint else return @per_run
-  more_runs = F64(after.runs - before.runs)
-  more_time = after.time / after.reads - before.time / before.reads
-
-  // A difference is only as certain as the side with fewer reads.
-  weight = before.reads * after.reads / (before.reads + after.reads)
-  var fit = @per_run
-  fit.add(weight * more_runs * more_time, weight * more_runs * more_runs, kept_per_stint)
-  fit
-}
-
-// A store that's only read may never end its stint, so one that says far more than those before it
-// counts at once. Any other waits, or a sound measurement would follow every drift in the times.
-fn ReadMeter.measured_per_run(self) -> F64? {
-  fit = @fit_with_stint()
-  if fit.units > decisive_factor * @per_run.units { fit.value() } else { @per_run.value() }
+  @fit.add(reads, time, runs)
 }
 
 pub fn ReadMeter.cost(self) -> ReadCost {
@@ -133,7 +155,7 @@ pub fn ReadMeter.cost(self) -> ReadCost {
   runs = @mean_runs.value() else return @guess
 
   // Whatever noise says, a run isn't free, and the runs can't take more than all of a read's time.
-  per_run = max(@measured_per_run() else @guess.per_run, least_share_of_guess * @guess.per_run)
+  per_run = max(@fit.time_per_run() else @guess.per_run, least_share_of_guess * @guess.per_run)
   if per_run * runs > time { return ReadCost { fixed: 0.0, per_run: time / runs } }
   ReadCost { fixed: time - per_run * runs, per_run }
 }
