@@ -107,13 +107,19 @@ pub fn Model.learn_merge(
 ) {
   claim identical(@unmatched_writes, old @unmatched_writes)
   claim if time is none { identical(@merge_time_per_byte, old @merge_time_per_byte) }
+  claim if output_bytes == 0 { identical(@overlap_by_level, old @overlap_by_level) }
   claim every other: Int {
     other == level or identical(@overlap_by_level.get(other), (old @overlap_by_level).get(other))
   }
 
-  sample = overlap_sample(inputs, output_bytes)
-  edit overlap = @overlap_by_level.get_or_insert(level, Rate())
-  overlap.add(sample.dropped, sample.products, kept_per_report)
+  // Overwrites always leave something, so a merge that leaves nothing doesn't show how many there
+  // are. Its data was deleted, or expired.
+  if output_bytes > 0 {
+    sample = overlap_sample(inputs, output_bytes)
+    edit overlap = @overlap_by_level.get_or_insert(level, Rate())
+    overlap.add(sample.dropped, sample.products, kept_per_report)
+  }
+
   if time is some(taken) {
     @merge_time_per_byte.add(F64(taken.micros()), F64(total_bytes(inputs)), kept_per_report)
   }
