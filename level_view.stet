@@ -47,7 +47,8 @@ pub fn LevelView.is_over_limit(self) -> Bool {
   claim result == (@free_runs() > @limits.first.in_force)
 
   proof counts_free_in_span(@level, @ledger.slots, @span, @ledger.slots.size)
-  @slots().count(slot => slot.is_free()) > @limits.first.in_force
+  limit = @limits.first.in_force
+  @count_runs() > limit and @slots().count(slot => slot.is_free()) > limit
 }
 
 // Says whether the level is over both of its limits.
