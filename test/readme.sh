@@ -1,6 +1,6 @@
 #!/bin/sh
-# Runs README.md's example as a newcomer would, in a project that adds this package, and checks that
-# it prints what README.md shows.
+# Runs README.md's example as a newcomer would, in a project that adds this package, and then the
+# demo. Each has to print what README.md shows.
 set -eu
 
 package=$PWD
@@ -17,10 +17,12 @@ block() {
 }
 
 cd "$scratch"
-stet new example tool empty
-cd example
-stet add "$package" local/mergetuner
+eval "$(block sh 1 | sed 's|PATH/TO/THIS/FOLDER|"$package"|')"
 block stet 1 > src/main.stet
 stet run > "$scratch/printed"
 block text 1 | diff - "$scratch/printed"
 echo "1 runs, 320 us a scan, 5 us a write" | diff - "$scratch/printed"
+
+cd "$package"
+stet run demo/main.stet > "$scratch/printed"
+block text 2 | diff - "$scratch/printed"
