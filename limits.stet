@@ -22,7 +22,7 @@ pub fn MovingLimit.toward(self, target: Limit, runs: Size, is_exceeded: Bool) ->
 // The first limit counts all of a level's runs. Stuck ones never leave, so they keep it from
 // falling, and the level over it. That's why there's a second, which only counts the loose runs.
 //
-// The first is still needed for when more space frees the stuck runs, since a limit that had fallen
+// The first is still needed for when the stuck runs come loose, since a limit that had fallen
 // below their number could then start a rewrite of the whole store.
 pub data LevelLimits { first: MovingLimit, second: MovingLimit }
   where second.in_force <= first.in_force

@@ -61,8 +61,8 @@ pub data Forecast {
 
 pub data LevelStatus {
   runs: Size,
-  // The limit that's in force, and the one that it's moving toward. Stuck runs can keep the limit
-  // above the target, but the level's other runs still follow the target.
+  // The first limit, and the target that it's moving toward. Stuck runs can keep it above the
+  // target, but the loose runs have a second limit, which still follows the target.
   limit: Size,
   target: Size,
   // The level has more free runs than its limit, counting stuck ones, and has no merge to start,
@@ -168,7 +168,8 @@ pub fn Tuner.new(options: Options) -> Tuner {
 }
 
 // Makes a tuner for a store that already has these runs, oldest first. However many there are, and
-// whatever limits they were written under, none is merged until its level gains a run.
+// whatever limits they were written under, none is merged until its level gains a run. End any
+// earlier tuner's merges first, since this one gives out the same ids again.
 pub fn Tuner.open(options: Options, existing: [Run]) -> Tuner fails Refusal {
   claim fails == has_repeated_id(existing)
   claim if succeeds {
@@ -400,7 +401,8 @@ pub fn Tuner.resize_run(edit self, id: Int, bytes: Size) fails Refusal {
   @ledger.resize(id, bytes)
 }
 
-// Changes the space that merges may use. If those in progress need more, cancel some first.
+// Changes the space that merges may use. If those in progress need more, it's refused, and has to
+// be reported again once some have ended.
 pub fn Tuner.set_spare_bytes(edit self, bytes: Size) fails Refusal {
   claim fails == (bytes < (old self).reserved_bytes())
   claim if fails { identical(self, old self) } else { @spare_bytes() == bytes }

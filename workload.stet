@@ -124,8 +124,8 @@ fn RunFit.time_per_run(self) -> F64? {
   if is_decisive { all.value() } else { @settled.value() }
 }
 
-// A run that was believed to be free would never earn a merge, and without one a store that's only
-// read has no new measurement to put that right.
+// A run that was believed to cost nothing would never earn a merge, and without one a store that's
+// only read has no new measurement to put that right.
 const least_share_of_guess = 0.01
 
 // Learns the cost of one kind of read. The fit gives the part for each run, and the fixed part is
@@ -154,7 +154,7 @@ pub fn ReadMeter.cost(self) -> ReadCost {
   time = @mean_time.value() else return @guess
   runs = @mean_runs.value() else return @guess
 
-  // Whatever noise says, a run isn't free, and the runs can't take more than all of a read's time.
+  // Whatever noise says, a run costs something, but the runs can't take more than a read's time.
   per_run = max(@fit.time_per_run() else @guess.per_run, least_share_of_guess * @guess.per_run)
   if per_run * runs > time { return ReadCost { fixed: 0.0, per_run: time / runs } }
   ReadCost { fixed: time - per_run * runs, per_run }
