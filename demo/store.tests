@@ -1,4 +1,5 @@
 // Checks the tuner's choices and forecasts against what the toy store really spends.
+import ../tests/helpers { fixed }
 
 // Enough for three levels, before anything is measured.
 const warm_up = 300
@@ -13,8 +14,8 @@ fn warmed_up(options: Options, workload: Workload) -> Store {
 // Leaves out the fixed part of each read, which no policy can save, and which would hide a bad one.
 fn avoidable_time(options: Options, workload: Workload) -> F64 {
   var store = warmed_up(options, workload)
-  fixed = F64(measured * (workload.lookups * 80 + workload.scans * 400))
-  store.work(workload, measured).total() - fixed
+  unavoidable = F64(measured * (workload.lookups * 80 + workload.scans * 400))
+  store.work(workload, measured).total() - unavoidable
 }
 
 fn is_within(predicted: F64, actual: F64, share: F64) -> Bool {
@@ -27,8 +28,7 @@ test "the tuner is within 15% of the best fixed limit, whatever the mix" {
   workload = Workload { lookups, scans, keys: each(2000, 1_000_000_000) }
   tuned = avoidable_time(default_options, workload)
   for limit in 1..=8 {
-    fixed = Options { ..default_options, lowest_limit: limit, highest_limit: limit }
-    expect tuned <= 1.15 * avoidable_time(fixed, workload)
+    expect tuned <= 1.15 * avoidable_time(fixed(limit, default_options), workload)
   }
 }
 
@@ -73,9 +73,9 @@ fn Condition.workload(self, lookups: Size, scans: Size) -> Workload {
 // whether one merge of the top level fell just before the end or just after.
 fn running_avoidable_time(options: Options, workload: Workload) -> F64 {
   var store = warmed_up(options, workload), so_far = 0.0, total = 0.0
-  fixed = F64(100 * (workload.lookups * 80 + workload.scans * 400))
+  unavoidable = F64(100 * (workload.lookups * 80 + workload.scans * 400))
   for _ in 0..measured / 100 {
-    so_far += store.work(workload, 100).total() - fixed
+    so_far += store.work(workload, 100).total() - unavoidable
     total += so_far
   }
 
@@ -85,8 +85,7 @@ fn running_avoidable_time(options: Options, workload: Workload) -> F64 {
 fn against_best_fixed_limit(options: Options, workload: Workload) -> F64 {
   var best = F64.infinity()
   for limit in 1..=8 {
-    fixed = Options { ..options, lowest_limit: limit, highest_limit: limit }
-    best = min(best, running_avoidable_time(fixed, workload))
+    best = min(best, running_avoidable_time(fixed(limit, options), workload))
   }
 
   running_avoidable_time(options, workload) / best
