@@ -62,9 +62,12 @@ pub fn Terms.best_earned(self) -> Earned? {
   if @slots.size < 2 { return none }
   var best: Earned? = none, starts = Starts { totals: Totals.new(self) }
   for end in 2..@slots.size + 1 {
-    // Every merge that ends before this one has been allowed for.
     invariant starts.totals.is_of(self) and @are_starts_for(starts, end - 1)
+
+    // The best so far fits, and is earned.
     invariant if best is some(earned) { @allows(earned) }
+
+    // Every merge that ends before this one has been allowed for.
     invariant every done in 0..end {
       every start in 0..done { not @is_overlooked(start, done, best) }
     }

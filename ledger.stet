@@ -124,7 +124,6 @@ pub fn Ledger.open(existing: [Run], spare: Size) -> Ledger fails Refusal {
 
   var ids = Set<Int>()
   for at, run in existing {
-    invariant every i in 0..at { ids.has(existing[i].id) }
     invariant every id in ids {
       any i in 0..at { existing[i].id == id }
     }

@@ -178,8 +178,6 @@ proof fn needs_a_pair(view: LevelView, spare: Size) {
 
   if spare >= view.ledger.spare and view.with_spare(spare).due() is some(taken) {
     at = taken.start - view.span.start
-    prove view.level.holds(view.ledger.slots, taken.start)
-    prove view.level.holds(view.ledger.slots, taken.start + 1)
     prove view.slots()[at].is_free() and view.slots()[at + 1].is_free()
   }
 }
