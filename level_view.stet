@@ -6,8 +6,13 @@ import ./limits { LevelLimits, Limit }
 import ./ordinary { choose, choose_among_stuck, has_free_pair }
 import ./runs { Slot, Span }
 
-// The span is where the level's runs are among the ledger's.
-pub type LevelView { level: Level, limits: LevelLimits, ledger: read Ledger, span: Span }
+pub type LevelView {
+  pub readonly level: Level,
+  pub readonly limits: LevelLimits,
+  pub readonly ledger: read Ledger,
+  // Where the level's runs are among the ledger's.
+  span: Span,
+}
   claim @span == @level.span(@ledger.slots) and @span.end <= @ledger.slots.size
 
 pub fn LevelView.new(level: Level, limits: LevelLimits, ledger: Ledger) -> LevelView {
@@ -16,7 +21,11 @@ pub fn LevelView.new(level: Level, limits: LevelLimits, ledger: Ledger) -> Level
   LevelView { level, limits, ledger, span: level.span(ledger.slots) }
 }
 
-pub fn LevelView.count_runs(self) -> Size { @span.size() }
+pub fn LevelView.count_runs(self) -> Size {
+  claim result == @level.span(@ledger.slots).size()
+
+  @span.size()
+}
 
 fn LevelView.slots(self) -> [Slot] { @ledger.slots[@span.start..@span.end] }
 

@@ -475,6 +475,8 @@ fn Tuner.start(edit self, span: Span, offer: Size?) -> Merge {
 
 fn Tuner.view(self, level: Size) -> LevelView {
   require level < @schedule.levels.size
+  claim result.level == @schedule.levels[level] and result.limits == @schedule.limits[level]
+  claim identical(result.ledger, @ledger)
 
   @schedule.view(@ledger, level)
 }

@@ -62,6 +62,10 @@ pub fn Schedule.view(self, ledger: Ledger, level: Size) -> LevelView {
   from ledger
   require level < @levels.size
 
+  // The other claims look at a level through this, so they'd share any slip in it.
+  claim result.level == @levels[level] and result.limits == @limits[level]
+  claim identical(result.ledger, ledger)
+
   LevelView.new(@levels[level], @limits[level], ledger)
 }
 
